@@ -1,0 +1,148 @@
+// What the bookkeeper supplies. Each item is checked as it's added, so any Books can be planned.
+
+import time { Date }
+import unicode
+
+pub type Money = Decimal(2)
+
+// A plan multiplies amounts by weeks and by interest rates. With these two limits, every total that
+// it reports fits in 64 bits.
+pub const max_total: Money = 10_000_000_000_000
+pub type Weeks = Int where 1 <= it <= 520
+
+pub type Amount = Money where 0 <= it <= max_total
+pub type Balance = Money where -max_total <= it <= max_total
+pub type Days = Int where it >= 0
+type Hundredths = Decimal(2)
+pub type Percent = Hundredths where 0 <= it < 100
+
+pub data Policy {
+  start: Date,  // The first payment day. The others follow a week apart.
+  weeks: Weeks,
+  cash: Balance,  // In the bank as that day begins.
+  cushion: Amount,
+  wait_limit: Days,  // How long after its due date any bill should be left unpaid.
+}
+
+pub data Supplier {
+  name: Text,
+  net_days: Days = 30,    // From a bill's issue to its due date.
+  discount: Percent = 0,  // For settling a bill within discount_days of its issue.
+  discount_days: Days = 0,
+  late_fee: Amount = 0,           // Charged once for each bill that goes past due.
+  monthly_interest: Percent = 0,  // For each 30 days on what's past due, accruing daily.
+  credit_limit: Amount? = none,   // Deliveries stop while more than this is owed,
+  stop_after_days: Days? = none,  // or while a bill is more than this many days past due.
+  stop_cost: Amount = 0,          // What a week without deliveries costs the business.
+  is_essential: Bool = false,
+  accepts_partial: Bool = false,
+}
+
+pub data Bill {
+  supplier: Text,
+  invoice: Text,
+  issued: Date,       // This may be in the future, for an order that's planned.
+  due: Date? = none,  // If it's none, the supplier's terms set it.
+  amount: Amount,
+  is_disputed: Bool = false,
+}
+
+pub data Receipt { name: Text, date: Date, amount: Amount }
+pub data Obligation { name: Text, date: Date, amount: Amount, is_payroll: Bool = false }
+
+// A bill as the books hold it, with its due date and its supplier's position in the list.
+pub data OpenBill {
+  supplier: Size,
+  invoice: Text,
+  issued: Date,
+  due: Date,
+  amount: Amount,
+  is_disputed: Bool,
+}
+
+pub table Problem  | message: Str {
+  blank_name       | "a supplier needs a name"
+  repeated_name    | "this supplier is listed twice"
+  unknown_supplier | "this bill's supplier isn't listed"
+  blank_invoice    | "a bill needs an invoice number"
+  repeated_invoice | "this invoice is listed twice for its supplier"
+  due_before_issue | "this bill is due before it was issued"
+  before_start     | "this is dated before the start: count it in the cash, or give it a new date"
+  date_too_late    | "that runs past the year 9999"
+  total_too_large  | "the amounts add up to more than {max_total}"
+}
+
+pub type Books {
+  pub readonly policy: Policy,
+  pub readonly suppliers: List<Supplier> = [],
+  pub readonly bills: List<OpenBill> = [],
+  pub readonly receipts: List<Receipt> = [],
+  pub readonly obligations: List<Obligation> = [],
+  supplier_by_name: Map<Text, Size> = Map(),
+  invoices: Set<(Size, Text)> = Set(),
+  total: Amount = 0,
+}
+
+pub fn Books.new(policy: Policy) -> Books {
+  if policy.start.plus_days(7 * policy.weeks) is none { fail Problem.date_too_late }
+  Books { policy }
+}
+
+pub fn Books.add_supplier(edit self, take supplier: Supplier) {
+  name = unicode.name_key(supplier.name)
+  if name.is_empty() { fail Problem.blank_name }
+  if @supplier_by_name.has(name) { fail Problem.repeated_name }
+
+  @count(supplier.stop_cost)
+  @supplier_by_name[name] = @suppliers.size
+  @suppliers.push(supplier)
+}
+
+pub fn Books.add_bill(edit self, bill: Bill) {
+  supplier =
+    @supplier_by_name.get(unicode.name_key(bill.supplier)) else fail Problem.unknown_supplier
+
+  // An invoice that's entered twice would be paid twice.
+  key = (supplier, unicode.name_key(bill.invoice))
+  if key.1.is_empty() { fail Problem.blank_invoice }
+  if @invoices.has(key) { fail Problem.repeated_invoice }
+
+  due = bill.due
+    else bill.issued.plus_days(@suppliers[supplier].net_days)
+    else fail Problem.date_too_late
+  if due < bill.issued { fail Problem.due_before_issue }
+
+  @count(bill.amount + @suppliers[supplier].late_fee)
+  _ = @invoices.add(key)
+  @bills.push(OpenBill {
+    supplier,
+    invoice: bill.invoice,
+    issued: bill.issued,
+    due,
+    amount: bill.amount,
+    is_disputed: bill.is_disputed,
+  })
+}
+
+// A receipt or an obligation from before the start is refused, since there's no telling whether
+// the opening cash includes it.
+pub fn Books.add_receipt(edit self, take receipt: Receipt) {
+  if receipt.date < @policy.start { fail Problem.before_start }
+  @count(receipt.amount)
+  @receipts.push(receipt)
+}
+
+pub fn Books.add_obligation(edit self, take obligation: Obligation) {
+  if obligation.date < @policy.start { fail Problem.before_start }
+  @count(obligation.amount)
+  @obligations.push(obligation)
+}
+
+fn Books.count(edit self, amount: Money) {
+  @total = Amount.of(@total + amount) else fail Problem.total_too_large
+}
+
+// Weeks count from 0. Week `weeks` is the first one after the plan, and its day ends the plan.
+pub fn Policy.pay_day(self, week: Int) -> Date {
+  @start.plus_days(7 * week) else panic("Books.new checked that the plan's dates exist")
+}
