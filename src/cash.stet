@@ -1,0 +1,92 @@
+// Projects the bank balance. A day's balance is what's left after all of that day's movements.
+
+import time { Date }
+import ./books { Books, Money }
+
+// Money that comes in, or goes out if it's negative.
+pub data Movement { date: Date, amount: Money }
+
+pub data Low { date: Date, balance: Money }
+
+// The balance on a date, in cents, if no supplier is paid.
+pub spec fn cents_before_bills(books: Books, date: Date) -> Int {
+  books.policy.cash.units
+    + books.receipts.sum(receipt => if receipt.date <= date { receipt.amount.units } else { 0 })
+    - books.obligations.sum(due => if due.date <= date { due.amount.units } else { 0 })
+}
+
+pub spec fn cents_by(movements: [Movement], date: Date) -> Int {
+  movements.sum(movement => if movement.date <= date { movement.amount.units } else { 0 })
+}
+
+pub type Forecast { opening: Money, movements: List<Movement> }
+  claim every i in 0..@movements.size {
+    every j in i..@movements.size { @movements[i].date <= @movements[j].date }
+  }
+
+pub spec fn Forecast.cents_on(self, date: Date) -> Int {
+  @opening.units + cents_by(@movements, date)
+}
+
+// Projects the books' own receipts and obligations, along with these other movements.
+pub fn Forecast.new(books: Books, others: [Movement]) -> Forecast {
+  claim every date: Date {
+    result.cents_on(date) == cents_before_bills(books, date) + cents_by(others, date)
+  }
+
+  incoming = books.receipts.map(receipt => Movement { date: receipt.date, amount: receipt.amount })
+  outgoing = books.obligations.map(due => Movement { date: due.date, amount: -due.amount })
+  var movements = incoming + outgoing + others
+  movements.sort_by(movement => movement.date)
+  Forecast { opening: books.policy.cash, movements }
+}
+
+pub fn Forecast.balance_on(self, date: Date) -> Money {
+  claim result.units == @cents_on(date)
+
+  @opening + @movements.sum(movement => if movement.date <= date { movement.amount } else { 0 })
+}
+
+// Finds the lowest balance on this date or any later one, and the first day that has it.
+pub fn Forecast.lowest_from(self, first: Date) -> Low {
+  claim result.date >= first and result.balance.units == @cents_on(result.date)
+  claim every date: Date {
+    if date >= first { result.balance.units <= @cents_on(date) }
+  }
+
+  var low = Low { date: first, balance: @balance_on(first) }, balance = @opening
+  for at, movement in @movements {
+    invariant balance.units == @opening.units + @movements[..at].sum(each => each.amount.units)
+    invariant low.date >= first and low.balance.units == @cents_on(low.date)
+    invariant low.balance.units <= @cents_on(first)
+    invariant every date: Date {
+      if date >= first and (at == @movements.size or date < @movements[at].date) {
+        low.balance.units <= @cents_on(date)
+      }
+    }
+
+    prove every date: Date {
+      if date >= movement.date and (at + 1 == @movements.size or date < @movements[at + 1].date) {
+        @cents_on(date) == balance.units + movement.amount.units
+      }
+    } by {
+      sum_until(@movements, at + 1, date)
+    }
+
+    balance += movement.amount
+    ends_day = at + 1 == @movements.size or @movements[at + 1].date > movement.date
+    if ends_day and movement.date > first and balance < low.balance {
+      low = Low { date: movement.date, balance }
+    }
+  }
+
+  low
+}
+
+proof fn sum_until(movements: [Movement], end: Int, date: Date) {
+  claim if 0 <= end <= movements.size
+      and (every i in 0..end { movements[i].date <= date })
+      and (every i in end..movements.size { movements[i].date > date }) {
+    cents_by(movements, date) == movements[..end].sum(each => each.amount.units)
+  }
+}
