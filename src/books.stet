@@ -13,7 +13,7 @@ pub type Weeks = Int where 1 <= it <= 520
 pub type Amount = Money where 0 <= it <= max_total
 pub type Balance = Money where -max_total <= it <= max_total
 pub type Days = Int where it >= 0
-type Hundredths = Decimal(2)
+pub type Hundredths = Decimal(2)
 pub type Percent = Hundredths where 0 <= it < 100
 
 pub data Policy {
