@@ -1,0 +1,155 @@
+// The rules that no plan may break. The planner only proposes payments, and a Ledger can only be
+// made from ones that keep every rule.
+
+import time { Date }
+import ./books { Books, Money, OpenBill }
+import ./cash { Forecast, Movement }
+import ./terms { discount_offered }
+
+pub data Payment {
+  bill: Size,  // Its position in the books.
+  date: Date,
+  amount: Money,  // What leaves the bank.
+  discount: Money = 0,
+  is_optional: Bool = true,  // If it isn't, it may use the cushion.
+}
+
+// What becomes of one bill by the end of the plan.
+pub data Outcome { paid: Money, discount: Money, deferred: Money }
+
+pub table Breach  | message: Str {
+  no_such_payment | "a payment is for no bill or no money"
+  disputed        | "a disputed bill is paid"
+  too_early       | "a bill is paid before it's issued"
+  partial         | "a partial payment goes to a supplier who refuses them"
+  not_essential   | "a supplier who isn't essential may use the cushion"
+  overpaid        | "a bill is overpaid"
+  wrong_discount  | "a discount is taken that wasn't earned"
+  overdrawn       | "a payment leaves too little for a payroll or another obligation"
+  under_cushion   | "an optional payment takes cash below the cushion"
+}
+
+// The projected balance on a date, in cents, with these payments made.
+pub spec fn cents_on(books: Books, payments: [Payment], date: Date) -> Int {
+  cash.cents_before_bills(books, date)
+    - payments.sum(payment => if payment.date <= date { payment.amount.units } else { 0 })
+}
+
+pub spec fn is_allowed(books: Books, payment: Payment) -> Bool {
+  bill = books.bills.get(payment.bill) else return false
+  supplier = books.suppliers.get(bill.supplier) else return false
+  payment.amount > 0
+    and payment.discount >= 0
+    and not bill.is_disputed
+    and payment.date >= bill.issued
+    and (supplier.accepts_partial
+      or payment.amount.units + payment.discount.units == bill.amount.units)
+    and (payment.is_optional or supplier.is_essential)
+}
+
+pub spec fn adds_up(bill: OpenBill, at: Int, payments: [Payment], outcome: Outcome) -> Bool {
+  outcome.paid.units == payments.sum(each => if each.bill == at { each.amount.units } else { 0 })
+    and outcome.discount.units
+      == payments.sum(each => if each.bill == at { each.discount.units } else { 0 })
+    and outcome.deferred >= 0
+    and outcome.paid.units + outcome.discount.units + outcome.deferred.units == bill.amount.units
+}
+
+pub type Ledger {
+  pub readonly books: Books,
+  pub readonly payments: List<Payment>,
+  pub readonly outcomes: List<Outcome>,  // One for each bill.
+}
+  claim every payment in @payments { is_allowed(@books, payment) }
+  claim @outcomes.size == @books.bills.size
+  claim every at, bill in @books.bills { adds_up(bill, at, @payments, @outcomes[at]) }
+
+  // Whatever is paid, the account can still meet every later payroll and obligation.
+  claim every payment in @payments {
+    every date: Date {
+      if date >= payment.date { cents_on(@books, @payments, date) >= 0 }
+    }
+  }
+
+  claim every payment in @payments {
+    every date: Date {
+      if payment.is_optional and date >= payment.date {
+        cents_on(@books, @payments, date) >= @books.policy.cushion.units
+      }
+    }
+  }
+
+// Each bill's payments have to be in order of date. This fails with the first rule that they break.
+pub fn Ledger.new(take books: Books, take payments: List<Payment>) -> Ledger {
+  claim if succeeds {
+    identical(result.books, old books) and result.payments == old payments
+  }
+
+  for payment in payments { check_payment(books, payment) }
+  outcomes = settle(books, payments)
+
+  forecast = forecast_with(books, payments)
+  if payments.min_by(payment => payment.date) is some(first) {
+    if forecast.lowest_from(first.date).balance < 0 { fail Breach.overdrawn }
+  }
+
+  if payments.filter(payment => payment.is_optional).min_by(payment => payment.date)
+      is some(first) {
+    if forecast.lowest_from(first.date).balance < books.policy.cushion { fail Breach.under_cushion }
+  }
+
+  Ledger { books, payments, outcomes }
+}
+
+pub fn forecast_with(books: Books, payments: [Payment]) -> Forecast {
+  claim every date: Date { result.cents_on(date) == cents_on(books, payments, date) }
+
+  Forecast(books, payments.map(payment => Movement { date: payment.date, amount: -payment.amount }))
+}
+
+fn check_payment(books: Books, payment: Payment) {
+  claim succeeds == is_allowed(books, payment)
+
+  bill = books.bills.get(payment.bill) else fail Breach.no_such_payment
+  supplier = books.suppliers[bill.supplier]
+  if payment.amount <= 0 or payment.discount < 0 { fail Breach.no_such_payment }
+  if bill.is_disputed { fail Breach.disputed }
+  if payment.date < bill.issued { fail Breach.too_early }
+  if not supplier.accepts_partial and payment.discount != bill.amount - payment.amount {
+    fail Breach.partial
+  }
+
+  if not payment.is_optional and not supplier.is_essential { fail Breach.not_essential }
+}
+
+fn settle(books: Books, payments: [Payment]) -> List<Outcome> {
+  claim if succeeds {
+    result.size == books.bills.size
+      and every at, bill in books.bills { adds_up(bill, at, payments, result[at]) }
+  }
+
+  var outcomes = books.bills.map(bill => Outcome { paid: 0, discount: 0, deferred: bill.amount })
+  for done, payment in payments {
+    invariant outcomes.size == books.bills.size
+    invariant every at, bill in books.bills { adds_up(bill, at, payments[..done], outcomes[at]) }
+
+    bill = books.bills[payment.bill]
+    before = outcomes[payment.bill]
+    if payment.discount > before.deferred - payment.amount { fail Breach.overpaid }
+    deferred = before.deferred - payment.amount - payment.discount
+
+    // Only the payment that settles a bill can take its discount.
+    offered = discount_offered(books.suppliers[bill.supplier], bill, payment.date)
+    if payment.discount > 0 and (payment.discount != offered or deferred > 0) {
+      fail Breach.wrong_discount
+    }
+
+    outcomes[payment.bill] = Outcome {
+      paid: before.paid + payment.amount,
+      discount: before.discount + payment.discount,
+      deferred,
+    }
+  }
+
+  outcomes
+}

@@ -1,0 +1,67 @@
+import ./books { Supplier }
+import ./samples { books_of, day, owe, payroll }
+
+const whole = 0
+const partial = 1
+const disputed = 2
+const planned = 3
+
+// There's 1,200 to spare after the payroll, and 1,000 of that is above the cushion.
+fn sample() -> Books {
+  dairy = Supplier { name: "Dairy", discount: 2, discount_days: 10 }
+  mill = Supplier { ..dairy, name: "Mill", is_essential: true, accepts_partial: true }
+  var books = books_of([dairy, mill], cash: 2000, cushion: 200)
+  owe(edit books, "Dairy", 500, due: 20, issued: -3)
+  owe(edit books, "Mill", 1500, due: 20, issued: -3)
+  owe(edit books, "Mill", 100, due: 20, is_disputed: true)
+  owe(edit books, "Mill", 100, due: 40, issued: 8)
+  payroll(edit books, 800, on: 90)
+  books
+}
+
+fn pay(
+  bill: Size,
+  amount: Money,
+  on: Int = 0,
+  discount: Money = 0,
+  is_optional: Bool = true,
+) -> Payment {
+  Payment { bill, date: day(on), amount, discount, is_optional }
+}
+
+test "paid, discounted and deferred amounts are added up for each bill" {
+  ledger = Ledger(sample(), [pay(whole, 490, 7, 10), pay(partial, 200), pay(partial, 310, 14)])
+  expect ledger.outcomes == [
+    Outcome { paid: 490, discount: 10, deferred: 0 },
+    Outcome { paid: 510, discount: 0, deferred: 990 },
+    Outcome { paid: 0, discount: 0, deferred: 100 },
+    Outcome { paid: 0, discount: 0, deferred: 100 },
+  ]
+}
+
+test "only an essential payment may use the cushion, and none may use the payroll" {
+  expect Ledger(sample(), [pay(partial, 1000.01)]) fails :under_cushion
+  expect Ledger(sample(), [pay(partial, 1200, is_optional: false)]).payments.size == 1
+  expect Ledger(sample(), [pay(partial, 1200.01, is_optional: false)]) fails :overdrawn
+  expect Ledger(sample(), [pay(whole, 500, is_optional: false)]) fails :not_essential
+}
+
+test "an optional payment has to leave room for an essential one that comes later" {
+  later = pay(partial, 600, on: 21, is_optional: false)
+  expect Ledger(sample(), [pay(whole, 500), later]) fails :under_cushion
+}
+
+test "a payment that its bill doesn't allow is refused" {
+  expect Ledger(sample(), [pay(4, 1)]) fails :no_such_payment
+  expect Ledger(sample(), [pay(partial, 0)]) fails :no_such_payment
+  expect Ledger(sample(), [pay(disputed, 100)]) fails :disputed
+  expect Ledger(sample(), [pay(planned, 100, on: 7)]) fails :too_early
+  expect Ledger(sample(), [pay(whole, 499.99)]) fails :partial
+  expect Ledger(sample(), [pay(whole, 500), pay(whole, 500, on: 7)]) fails :overpaid
+}
+
+test "a discount has to be in time, of the right size, and on a bill that's settled" {
+  expect Ledger(sample(), [pay(whole, 490, on: 8, discount: 10)]) fails :wrong_discount
+  expect Ledger(sample(), [pay(whole, 489, discount: 11)]) fails :wrong_discount
+  expect Ledger(sample(), [pay(partial, 100, discount: 30)]) fails :wrong_discount
+}
