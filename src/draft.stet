@@ -1,0 +1,223 @@
+// A plan that's being worked on. It keeps running totals, so that changing one bill's payments and
+// judging the result takes no longer when there are many bills. Amounts are in cents.
+
+import ./books { Books, Money, Policy, Supplier }
+import ./cash { Forecast }
+import ./ledger { Payment }
+import ./terms { Terms, parts_per_cent }
+
+// Essential payments are planned first, and may use the cushion. The remainder may not.
+pub type Stage = essentials | remainder
+
+// A bill's payments are kept as what's still owed on it after each week's payment day.
+pub data Item { terms: Terms, supplier: Size, owed: List<Int> }
+
+pub data Account {
+  supplier: Supplier,
+  bills: List<Size>,       // Oldest due date first.
+  credit_used: List<Int>,  // For each week.
+  blockers: List<Int>,     // For each week, how many bills are late enough to stop deliveries.
+}
+
+// What's bad about a plan, added up over its weeks.
+data Harm {
+  essential_stop_cost: i128 = 0,
+  essential_stops: i128 = 0,
+  overlong: i128 = 0,  // Amounts times days beyond the waiting limit, so the oldest weigh most.
+  cost: i128 = 0,      // In parts of a cent.
+  stops: i128 = 0,
+  lateness: i128 = 0,  // Amounts times days past due.
+}
+
+pub type Draft {
+  pub readonly policy: Policy,
+  pub readonly items: List<Item>,
+  pub readonly accounts: List<Account>,
+  pub readonly stage: Stage = :essentials,
+  // Cash is already below the stage's floor on a day after any earlier week, so those can't change.
+  pub readonly first_open_week: Int = 0,
+  // For each week, the lowest balance from its payment day on, less all that's paid up to that day.
+  pub readonly spare: List<Int>,
+  harm: Harm = Harm {},
+  history: List<(Size, List<Int>)> = [],  // What to put back if an attempt is given up.
+  attempts_open: Int = 0,
+}
+
+// Starts with nothing paid.
+pub fn Draft.new(books: Books) -> Draft {
+  policy = books.policy
+  forecast = Forecast(books, [])
+  zeros = List.filled(policy.weeks, 0)
+  var draft = Draft {
+    policy,
+    items: [],
+    accounts: books.suppliers.map(supplier => {
+      Account { supplier, bills: [], credit_used: zeros, blockers: zeros }
+    }),
+    spare: List.filled_by(
+      policy.weeks,
+      week => forecast.lowest_from(policy.pay_day(week)).balance.units,
+    ),
+  }
+
+  for at, bill in books.bills {
+    owed = List.filled(policy.weeks, bill.amount.units)
+    draft.items.push(Item { terms: Terms(books, bill), supplier: bill.supplier, owed })
+    draft.accounts[bill.supplier].bills.push(at)
+    for week, amount in owed { draft.count(at, week, 0, amount) }
+  }
+
+  for edit account in draft.accounts { account.bills.sort_by(at => books.bills[at].due) }
+  draft.begin(:essentials)
+  draft
+}
+
+pub fn Draft.begin(edit self, stage: Stage) {
+  @stage = stage
+  floor = @floor()
+  @first_open_week = if @spare.find_last_where(cents => cents < floor) is some(week) {
+    week + 1
+  } else {
+    0
+  }
+}
+
+pub fn Draft.floor(self) -> Int {
+  if @stage is :essentials { 0 } else { @policy.cushion.units }
+}
+
+// The first week by which more is paid than the stage allows.
+pub fn Draft.short_week(self) -> Int? {
+  for week in @first_open_week..@policy.weeks {
+    if @spare[week] < @floor() { return week }
+  }
+
+  none
+}
+
+// How much more could be owed before deliveries stop. It's negative over the limit.
+pub fn Account.credit_left(self, week: Int) -> Int? {
+  (try @supplier.credit_limit).units - @credit_used[week]
+}
+
+pub fn Account.is_stopped(self, week: Int) -> Bool {
+  @blockers[week] > 0 or (@credit_left(week) is some(left) and left < 0)
+}
+
+// The cash that has gone to this bill by the end of a week's payment day.
+pub fn Item.paid_by(self, week: Int) -> Int {
+  if @owed[week] > 0 { return @terms.amount - @owed[week] }
+  @terms.amount - @terms.discount_in(@owed.partition_point(cents => cents > 0))
+}
+
+// Ranks the plan, and the lower is the better. Each entry outweighs all of those after it.
+fn Draft.rank(self) -> [i128; 7] {
+  var spent = i128(0), cushion_used = i128(0)
+  for cents in @spare {
+    spent -= cents  // Two plans for the same books differ in spare cash only by what they spend.
+    cushion_used += max(0, @policy.cushion.units - cents)
+  }
+
+  Harm { essential_stop_cost, essential_stops, overlong, cost, stops, lateness } = @harm
+  match @stage {
+    :essentials => [
+      essential_stop_cost,
+      essential_stops,
+      cushion_used,
+      spent,
+      overlong,
+      cost,
+      lateness,
+    ]
+    :remainder => [essential_stop_cost, essential_stops, overlong, cost, stops, lateness, spent]
+  }
+}
+
+// Makes a change, and keeps it only if the plan is then affordable and better.
+pub fn Draft.attempt(edit self, change: fn(edit Draft)) -> Bool {
+  before = @rank()
+  mark = @history.size
+  @attempts_open += 1
+  change(edit self)
+  @attempts_open -= 1
+
+  is_kept = @short_week() is none and @rank() < before
+  while not is_kept and @history.size > mark {
+    (at, owed) = @history.pop() else panic("the history isn't empty")
+    _ = @replace_owed(at, owed)
+  }
+
+  if @attempts_open == 0 { @history.clear() }
+  is_kept
+}
+
+// Replaces a bill's payments, whether or not there's cash for them.
+pub fn Draft.reschedule(edit self, at: Size, take owed: List<Int>) {
+  // Once only the discount is left, the bill is settled.
+  terms = @items[at].terms
+  for week in @first_open_week..owed.size {
+    if owed[week] <= terms.discount_in(week) or (week > 0 and owed[week - 1] == 0) {
+      owed[week] = 0
+    }
+  }
+
+  if owed == @items[at].owed { return }
+  before = @replace_owed(at, owed)
+  @history.push((at, before))
+}
+
+fn Draft.replace_owed(edit self, at: Size, take owed: List<Int>) -> List<Int> {
+  for week in 0..owed.size {
+    @spare[week] += @items[at].paid_by(week)
+    before = @items[at].owed[week]
+    if owed[week] != before { @count(at, week, before, owed[week]) }
+  }
+
+  before = replace(edit @items[at].owed, owed)
+  for week in 0..before.size { @spare[week] -= @items[at].paid_by(week) }
+  before
+}
+
+// Updates the totals for a change in what's owed on one bill in one week.
+fn Draft.count(edit self, at: Size, week: Int, before: Int, after: Int) {
+  terms = @items[at].terms
+  @harm.overlong += i128(after - before) * terms.days_over_limit(week)
+  @harm.lateness += i128(after - before) * terms.days_late(week)
+  @harm.cost += terms.price_in_parts(week, after) - terms.price_in_parts(week, before)
+
+  edit account = @accounts[@items[at].supplier]
+  was_stopped = account.is_stopped(week)
+  if terms.uses_credit(week) { account.credit_used[week] += after - before }
+  if terms.stops_deliveries(week) { account.blockers[week] += after.sign() - before.sign() }
+  if account.is_stopped(week) == was_stopped { return }
+
+  stops = if was_stopped { -1 } else { 1 }
+  stop_cost = i128(account.supplier.stop_cost.units) * parts_per_cent * stops
+  @harm.stops += stops
+  @harm.cost += stop_cost
+  if account.supplier.is_essential {
+    @harm.essential_stops += stops
+    @harm.essential_stop_cost += stop_cost
+  }
+}
+
+// Lists the payments in order of date.
+pub fn Draft.payments(self) -> List<Payment> {
+  var payments = List<Payment>()
+  for week in 0..@policy.weeks {
+    for at, item in @items {
+      cleared = (if week == 0 { item.terms.amount } else { item.owed[week - 1] }) - item.owed[week]
+      if cleared == 0 { continue }
+      discount = if item.owed[week] == 0 { item.terms.discount_in(week) } else { 0 }
+      payments.push(Payment {
+        bill: at,
+        date: @policy.pay_day(week),
+        amount: Money.units(cleared - discount),
+        discount: Money.units(discount),
+        is_optional: @stage is :remainder and week >= @first_open_week,
+      })
+    }
+  }
+
+  payments
+}
