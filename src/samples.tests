@@ -1,6 +1,7 @@
 // Short ways to write books in tests. Days count from the first payment day.
 import time { Date }
 import ./books { Amount, Balance, Bill, Books, Days, Obligation, Policy, Receipt, Supplier, Weeks }
+import ./ledger { Ledger }
 
 pub fn day(number: Int) -> Date {
   start = Date.of(2027, 1, 8) else panic("that's a date")
@@ -44,4 +45,13 @@ pub fn receive(edit books: Books, amount: Amount, on: Int) {
 
 pub fn payroll(edit books: Books, amount: Amount, on: Int) {
   books.add_obligation(Obligation { name: "Wages", date: day(on), amount, is_payroll: true })
+}
+
+// Lists a plan's payments, as in "B0 day 7: 12.50". One that may use the cushion ends in a !.
+pub fn paid(ledger: Ledger) -> List<Text> {
+  ledger.payments.map(payment => {
+    days = time.days_between(day(0), payment.date)
+    mark = if payment.is_optional { "" } else { "!" }
+    "B{payment.bill} day {days}: {payment.amount}{mark}"
+  })
 }

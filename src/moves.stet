@@ -1,0 +1,77 @@
+// The changes that the planner makes to a draft. None of them touches a week that's closed.
+
+import ./draft { Draft }
+
+// What a bill's payments have to go on achieving when they're put off. Each includes those before
+// it.
+pub type Keep = nothing | deliveries | wait_limit | price
+
+// Puts a bill's payments off for as long as they still achieve what's to be kept.
+pub fn postpone(edit draft: Draft, at: Size, keep: Keep) {
+  item = draft.items[at]
+  first = draft.first_open_week
+  accepts_partial = draft.accounts[item.supplier].supplier.accepts_partial
+  var owed = item.owed, most = if first == 0 { item.terms.amount } else { item.owed[first - 1] }
+  for week in first..owed.size {
+    most = min(most, most_owed(draft, at, week, keep))
+    owed[week] = if accepts_partial or most == item.terms.amount { most } else { 0 }
+  }
+
+  draft.reschedule(at, owed)
+}
+
+// The most that could be owed on a bill in one week, without losing what's to be kept.
+fn most_owed(draft: Draft, at: Size, week: Int, keep: Keep) -> Int {
+  terms = draft.items[at].terms
+  owed = draft.items[at].owed[week]
+  loses_discount = owed == 0 and terms.discount_in(week) > terms.discount_in(week + 1)
+  if keep is :price and (terms.days_late(week) > 0 or loses_discount) { return owed }
+  if keep is :wait_limit and terms.days_over_limit(week) > 0 { return owed }
+
+  account = draft.accounts[draft.items[at].supplier]
+  if keep is :nothing or account.is_stopped(week) { return terms.amount }
+  if terms.stops_deliveries(week) { return 0 }
+  if terms.uses_credit(week) and account.credit_left(week) is some(left) { return owed + left }
+  terms.amount
+}
+
+// Pays a bill down to `most` by this week, whether or not there's cash for it.
+pub fn pay_down(edit draft: Draft, at: Size, week: Int, most: Int = 0) {
+  if not draft.items[at].terms.is_payable(week) { return }
+  var owed = draft.items[at].owed
+  for edit cents in owed[week..] { cents = min(cents, most) }
+  draft.reschedule(at, owed)
+}
+
+// Pays what a supplier needs in order to deliver this week, whether or not there's cash for it.
+// If it's over its credit limit, that's paid off from these bills, in this order.
+pub fn restore_deliveries(edit draft: Draft, supplier: Size, week: Int, bills: [Size]) {
+  for at in bills {
+    if draft.items[at].terms.stops_deliveries(week) { pay_down(edit draft, at, week) }
+  }
+
+  accepts_partial = draft.accounts[supplier].supplier.accepts_partial
+  var paid = List<Size>()
+  for at in bills {
+    left = draft.accounts[supplier].credit_left(week) else break
+    if left >= 0 { break }
+    owed = draft.items[at].owed[week]
+    if owed == 0 { continue }
+    pay_down(edit draft, at, week, if accepts_partial { max(0, owed + left) } else { 0 })
+    paid.push(at)
+  }
+
+  // A large bill may have made the smaller ones before it unnecessary.
+  if not accepts_partial and draft.stage is :essentials {
+    for at in reverse paid { postpone(edit draft, at, :deliveries) }
+  }
+}
+
+// Restores a supplier's deliveries in each week where that's affordable and makes a better plan.
+pub fn keep_delivering(edit draft: Draft, supplier: Size, bills: [Size]) {
+  for week in draft.first_open_week..draft.policy.weeks {
+    if draft.accounts[supplier].is_stopped(week) {
+      _ = draft.attempt(trial => restore_deliveries(edit trial, supplier, week, bills))
+    }
+  }
+}
