@@ -136,12 +136,32 @@ fn Draft.rank(self) -> [i128; 7] {
 // Makes a change, and keeps it only if the plan is then affordable and better.
 pub fn Draft.attempt(edit self, change: fn(edit Draft)) -> Bool {
   before = @rank()
+  @undo_unless(trial => {
+    change(edit trial)
+    trial.short_week() is none and trial.rank() < before
+  })
+}
+
+// The cost that a change would avoid, for each cent that it ties up for a week. It isn't made.
+pub fn Draft.yield_of(edit self, change: fn(edit Draft)) -> F64 {
+  cost = @harm.cost
+  spare = @spare.sum()
+  var yield = 0.0
+  _ = @undo_unless(trial => {
+    change(edit trial)
+    yield = F64(cost - trial.harm.cost) / F64(max(1, spare - trial.spare.sum()))
+    false
+  })
+
+  yield
+}
+
+fn Draft.undo_unless(edit self, change: fn(edit Draft) -> Bool) -> Bool {
   mark = @history.size
   @attempts_open += 1
-  change(edit self)
+  is_kept = change(edit self)
   @attempts_open -= 1
 
-  is_kept = @short_week() is none and @rank() < before
   while not is_kept and @history.size > mark {
     (at, owed) = @history.pop() else panic("the history isn't empty")
     _ = @replace_owed(at, owed)

@@ -35,6 +35,27 @@ fn most_owed(draft: Draft, at: Size, week: Int, keep: Keep) -> Int {
   terms.amount
 }
 
+// Pays a bill as soon as there's cash for it, from this week on, but no sooner than does any good.
+pub fn pay_when_possible(edit draft: Draft, at: Size, from: Int = 0, may_split: Bool = true) {
+  item = draft.items[at]
+  splits = may_split and draft.accounts[item.supplier].supplier.accepts_partial
+
+  // A payment is missed in every later week, so this goes backward and keeps the tightest bound.
+  var owed = item.owed, affordable = item.terms.amount
+  for week in reverse max(from, draft.first_open_week)..owed.size {
+    if not item.terms.is_payable(week) { break }
+    affordable = min(affordable, draft.spare[week] - draft.floor() + item.paid_by(week))
+    if affordable >= item.terms.amount - item.terms.discount_in(week) {
+      owed[week] = 0
+    } else if splits {
+      owed[week] = min(owed[week], item.terms.amount - affordable)
+    }
+  }
+
+  draft.reschedule(at, owed)
+  postpone(edit draft, at, :price)
+}
+
 // Pays a bill down to `most` by this week, whether or not there's cash for it.
 pub fn pay_down(edit draft: Draft, at: Size, week: Int, most: Int = 0) {
   if not draft.items[at].terms.is_payable(week) { return }

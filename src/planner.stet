@@ -11,6 +11,9 @@ pub fn choose(books: Books) -> Ledger {
   var draft = Draft(books)
   plan_essentials(edit draft)
   draft.begin(:remainder)
+  meet_wait_limit(edit draft)
+  spend_by_yield(edit draft)
+  polish(edit draft)
   Ledger(books, draft.payments()) catch breach {
     panic("the planner broke a rule: {breach.message}")
   }
@@ -28,5 +31,59 @@ fn plan_essentials(edit draft: Draft) {
   for supplier in suppliers {
     bills = copy draft.accounts[supplier].bills
     moves.keep_delivering(edit draft, supplier, bills)
+  }
+}
+
+// Sets cash aside for each bill on the last payment day within the limit, oldest first. That ties
+// up the least cash that could meet every limit.
+fn meet_wait_limit(edit draft: Draft) {
+  oldest_first =
+    List.filled_by(draft.items.size, at => Size(at)).sorted_by(at => draft.items[at].terms.due)
+  for at in oldest_first {
+    for week in 0..draft.policy.weeks {
+      if draft.items[at].terms.days_over_limit(week) == 0 { continue }
+      _ = draft.attempt(trial => moves.pay_when_possible(edit trial, at, from: week))
+      break
+    }
+  }
+}
+
+// Something that spare cash could go to.
+type Use = bill(Size) | deliveries(Size)
+
+fn all_uses(draft: Draft) -> List<Use> {
+  List.filled_by(draft.accounts.size, at => Use.deliveries(at))
+    + List.filled_by(draft.items.size, at => Use.bill(at))
+}
+
+fn spend_on(edit draft: Draft, use: Use) {
+  match use {
+    :bill(at) => moves.pay_when_possible(edit draft, at)
+    :deliveries(supplier) => {
+      bills = copy draft.accounts[supplier].bills
+      moves.keep_delivering(edit draft, supplier, bills)
+    }
+  }
+}
+
+// Spends what's left, starting where a dollar avoids the most cost.
+fn spend_by_yield(edit draft: Draft) {
+  var ranked = List<(F64, Use)>()
+  for use in all_uses(draft) {
+    ranked.push((draft.yield_of(trial => spend_on(edit trial, use)), use))
+  }
+
+  ranked.sort_by(each => -each.0)
+  for (_, use) in ranked { _ = draft.attempt(trial => spend_on(edit trial, use)) }
+}
+
+// Goes on until no one bill or supplier could be paid any better.
+fn polish(edit draft: Draft) {
+  var has_improved = true
+  while has_improved {
+    has_improved = false
+    for use in all_uses(draft) {
+      if draft.attempt(trial => spend_on(edit trial, use)) { has_improved = true }
+    }
   }
 }
