@@ -1,0 +1,139 @@
+// A slow, plain account of what a list of payments leads to. It walks through the days, and calls
+// none of the library's rules.
+import random { Rng }
+import time
+import ./books { Amount, Balance, Books, Money, Percent, Supplier }
+import ./ledger { Payment }
+import ./samples { books_of, day, owe, payroll, receive }
+
+// Makes up books that are usually short of cash. Bills are multiples of `step` cents.
+pub fn random_books(edit rng: Rng, bills: Int, step: Int, has_partial: Bool) -> Books {
+  var suppliers = List<Supplier>()
+  for at in 0..rng.between(1, 3) {
+    suppliers.push(Supplier {
+      name: "{at}",
+      discount: Percent.units(100 * rng.below(4)),
+      discount_days: rng.below(25),
+      late_fee: Amount.units(1500 * rng.below(3)),
+      monthly_interest: Percent.units(100 * rng.below(4)),
+      credit_limit: if rng.chance(0.4) { Amount.units(rng.below(300_000)) } else { none },
+      stop_after_days: if rng.chance(0.4) { rng.below(30) } else { none },
+      stop_cost: Amount.units(2000 * rng.below(4)),
+      is_essential: rng.chance(0.35),
+      accepts_partial: has_partial and rng.chance(0.5),
+    })
+  }
+
+  cash = Balance.units(rng.below(60_000 * bills + 1) - 10_000)
+  cushion = Amount.units(rng.below(60_000))
+  var books = books_of(suppliers, cash, cushion, rng.between(1, 4), wait_limit: rng.below(70))
+  for _ in 0..bills {
+    issued = rng.between(-40, 12)
+    amount = Amount.units(step * rng.between(1, 150_000 / step))
+    supplier = "{rng.below(suppliers.size)}"
+    owe(edit books, supplier, amount, issued + rng.below(31), issued, rng.chance(0.1))
+  }
+
+  for _ in 0..rng.below(5) {
+    receive(edit books, Amount.units(rng.below(150_000)), rng.below(35))
+  }
+
+  for _ in 0..rng.below(3) {
+    payroll(edit books, Amount.units(rng.below(100_000)), rng.below(40))
+  }
+
+  books
+}
+
+pub fn lowest_balance(books: Books, payments: [Payment], from: time.Date) -> Money {
+  var balance: Money = books.policy.cash, balances = List<Money>()
+  for today in day(0).through(day(40)) {
+    for receipt in books.receipts {
+      if receipt.date == today { balance += receipt.amount }
+    }
+
+    for due in books.obligations {
+      if due.date == today { balance -= due.amount }
+    }
+
+    for payment in payments {
+      if payment.date == today { balance -= payment.amount }
+    }
+
+    if today >= from { balances.push(balance) }
+  }
+
+  balances.min() else panic("the plan is within 40 days")
+}
+
+pub fn owed_after(books: Books, payments: [Payment], at: Size, today: time.Date) -> Money {
+  var owed: Money = books.bills[at].amount
+  for payment in payments {
+    if payment.bill == at and payment.date <= today { owed -= payment.amount + payment.discount }
+  }
+
+  owed
+}
+
+pub fn is_stopped(books: Books, payments: [Payment], supplier: Size, week: Int) -> Bool {
+  terms = books.suppliers[supplier]
+  last_day = day(7 * week + 6)
+  var total: Money = 0
+  for at, bill in books.bills {
+    owed = owed_after(books, payments, at, last_day)
+    if bill.supplier != supplier or bill.issued > last_day or owed == 0 { continue }
+    total += owed
+    if not bill.is_disputed and terms.stop_after_days is some(days) {
+      if time.days_between(bill.due, last_day) >= days { return true }
+    }
+  }
+
+  terms.credit_limit is some(limit) and total > limit
+}
+
+// Each field outweighs those after it. Amounts are in cents.
+pub data Verdict {
+  essential_stop_cost: Int = 0,
+  essential_stops: Int = 0,
+  overlong: Int = 0,
+  cost: Int = 0,
+}
+
+pub Verdict is Ordered
+
+pub fn judge(books: Books, payments: [Payment]) -> Verdict {
+  var verdict = Verdict {}
+  for week in 0..books.policy.weeks {
+    for at, supplier in books.suppliers {
+      if not is_stopped(books, payments, at, week) { continue }
+      verdict.cost += supplier.stop_cost.units
+      if supplier.is_essential {
+        verdict.essential_stops += 1
+        verdict.essential_stop_cost += supplier.stop_cost.units
+      }
+    }
+
+    for at, bill in books.bills {
+      owed = owed_after(books, payments, at, day(7 * week)).units
+      if bill.is_disputed or owed == 0 { continue }
+      days_over = time.days_between(bill.due, day(7 * week + 7)) - books.policy.wait_limit
+      if days_over > 0 { verdict.overlong += owed * days_over }
+
+      // Each night that passes with the bill unpaid may cost something.
+      supplier = books.suppliers[bill.supplier]
+      var interest = 0
+      for today in day(7 * week).through(day(7 * week + 6)) {
+        if time.days_between(bill.issued, today) == supplier.discount_days {
+          verdict.cost += bill.amount.units * supplier.discount.units / 10_000
+        }
+
+        if today == bill.due { verdict.cost += supplier.late_fee.units }
+        if today >= bill.due { interest += owed * supplier.monthly_interest.units }
+      }
+
+      verdict.cost += (interest + 150_000) / 300_000
+    }
+  }
+
+  verdict
+}

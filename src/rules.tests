@@ -1,0 +1,66 @@
+// Holds the planner to the rules in NOTES.md, on books that are made up at random.
+import random
+import ./books { Books, Money }
+import ./ledger { Payment }
+import ./model { is_stopped, judge, lowest_balance, owed_after, random_books }
+import ./planner { choose }
+import ./samples { day }
+
+type BillCount = Int where 0 <= it <= 9
+
+fn any_books(seed: u64, bills: BillCount) -> Books {
+  var rng = random.new(seed)
+  random_books(edit rng, bills, step: 1, has_partial: true)
+}
+
+test "payroll is safe, and the cushion is used only where an essential supplier would stop" (
+  seed: u64,
+  bills: BillCount,
+) {
+  books = any_books(seed, bills)
+  payments = choose(books).payments
+  for payment in payments {
+    lowest = lowest_balance(books, payments, payment.date)
+    expect lowest >= 0
+    expect payment.is_optional == (lowest >= books.policy.cushion)
+    if payment.is_optional { continue }
+
+    others = payments.filter(other => other != payment)
+    expect judge(books, others).essential_stops > judge(books, payments).essential_stops
+  }
+}
+
+test "every bill is accounted for, and is paid only as its supplier allows" (
+  seed: u64,
+  bills: BillCount,
+) {
+  books = any_books(seed, bills)
+  ledger = choose(books)
+  for at, bill in books.bills {
+    payments = ledger.payments.filter(payment => payment.bill == at)
+    deferred = owed_after(books, payments, at, day(40))
+    expect deferred >= 0 and ledger.outcomes[at].deferred == deferred
+    expect payments.all(payment => payment.date >= bill.issued and not bill.is_disputed)
+    if not books.suppliers[bill.supplier].accepts_partial {
+      expect payments.is_empty() or (payments.size == 1 and deferred == 0)
+    }
+  }
+}
+
+test "no overdue bill waits while there's spare cash for it" (seed: u64, bills: BillCount) {
+  books = any_books(seed, bills)
+  payments = choose(books).payments
+  for week in 0..books.policy.weeks {
+    today = day(7 * week)
+    for at, bill in books.bills {
+      owed = owed_after(books, payments, at, today)
+      if owed == 0 or bill.is_disputed or bill.issued > today or bill.due >= day(7 * week + 7) {
+        continue
+      }
+
+      others = payments.filter(payment => payment.bill != at or payment.date <= today)
+      sooner = others + [Payment { bill: at, date: today, amount: owed }]
+      expect lowest_balance(books, sooner, today) < books.policy.cushion
+    }
+  }
+}
