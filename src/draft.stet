@@ -104,6 +104,14 @@ pub fn Account.is_stopped(self, week: Int) -> Bool {
   @blockers[week] > 0 or (@credit_left(week) is some(left) and left < 0)
 }
 
+pub fn Account.has_stop(self) -> Bool {
+  for week in 0..@blockers.size {
+    if @is_stopped(week) { return true }
+  }
+
+  false
+}
+
 // The cash that has gone to this bill by the end of a week's payment day.
 pub fn Item.paid_by(self, week: Int) -> Int {
   if @owed[week] > 0 { return @terms.amount - @owed[week] }

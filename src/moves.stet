@@ -35,6 +35,14 @@ fn most_owed(draft: Draft, at: Size, week: Int, keep: Keep) -> Int {
   terms.amount
 }
 
+// Leaves only those of a bill's payments that deliveries depend on.
+pub fn trim(edit draft: Draft, at: Size) {
+  if draft.attempt(trial => postpone(edit trial, at, :deliveries)) { return }
+
+  // There may be cash for the bill only with its discount, and then it can't wait as long.
+  _ = draft.attempt(trial => postpone(edit trial, at, :price))
+}
+
 // Pays a bill as soon as there's cash for it, from this week on, but no sooner than does any good.
 pub fn pay_when_possible(edit draft: Draft, at: Size, from: Int = 0, may_split: Bool = true) {
   item = draft.items[at]

@@ -4,16 +4,22 @@ import ./books { Books }
 import ./draft { Draft }
 import ./ledger { Ledger }
 import ./moves
+import ./search
 
 pub fn choose(books: Books) -> Ledger {
   claim identical(result.books, books)
 
   var draft = Draft(books)
   plan_essentials(edit draft)
+  search.improve(edit draft)
+  for at in 0..draft.items.size { moves.trim(edit draft, at) }
+
   draft.begin(:remainder)
   meet_wait_limit(edit draft)
   spend_by_yield(edit draft)
+  search.improve(edit draft)
   polish(edit draft)
+
   Ledger(books, draft.payments()) catch breach {
     panic("the planner broke a rule: {breach.message}")
   }

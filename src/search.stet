@@ -1,0 +1,112 @@
+// Improves a draft by trading payments for one another. Fitting whole bills into limited cash is a
+// knapsack problem, where taking the best-looking bill first can go badly wrong, and trying every
+// plan takes too long. So this tries many random trades, and keeps those that help.
+
+import random { Rng }
+import ./draft { Draft }
+import ./moves { Keep }
+
+// The effort is counted in bills that are rescheduled, and not in time, and the seed is fixed. So
+// the same books always get the same plan.
+const seed = 1
+const effort_per_bill = 3000
+
+const max_picks = 60  // How many bills a trade looks at for the cash that it needs.
+
+type Search {
+  rng: Rng,
+  bills: List<Size>,  // Those that this stage may pay.
+  effort_left: Int,
+}
+
+pub fn improve(edit draft: Draft) {
+  var bills = List<Size>()
+  for at, item in draft.items {
+    is_in_stage = draft.stage is :remainder or draft.accounts[item.supplier].supplier.is_essential
+    if is_in_stage and item.terms.is_payable(draft.policy.weeks - 1) { bills.push(at) }
+  }
+
+  if draft.first_open_week == draft.policy.weeks { return }
+  var search = Search { rng: random.new(seed), effort_left: effort_per_bill * bills.size, bills }
+  while search.effort_left > 0 { _ = draft.attempt(trial => search.trade(edit trial)) }
+}
+
+// Makes a payment whether or not there's cash for it, puts others off until there is, and then
+// spends whatever is left over.
+fn Search.trade(edit self, edit draft: Draft) {
+  wanted = @any_bill()
+  var displaced = List<Size>()
+  while @rng.chance(0.5) { displaced.push(@put_off(edit draft, @any_bill())) }
+  @force(edit draft, wanted)
+
+  for _ in 0..max_picks {
+    week = draft.short_week() else break
+    at = @any_bill()
+    if at != wanted and draft.items[at].paid_by(week) > 0 {
+      displaced.push(@put_off(edit draft, at))
+    }
+  }
+
+  @effort_left -= 1
+  if draft.short_week() is not none { return }
+
+  displaced.extend([wanted, @any_bill(), @any_bill()])
+  @rng.shuffle(edit displaced)
+  @refill(edit draft, displaced)
+}
+
+fn Search.any_bill(edit self) -> Size { @bills[@rng.below(@bills.size)] }
+
+fn Search.put_off(edit self, edit draft: Draft, at: Size) -> Size {
+  @effort_left -= 1
+  keep = @rng.choice([Keep.nothing, :deliveries, :wait_limit]) else panic("there are choices")
+  moves.postpone(edit draft, at, keep)
+  at
+}
+
+// Settles a bill, or has its supplier deliver for a run of weeks.
+fn Search.force(edit self, edit draft: Draft, at: Size) {
+  supplier = draft.items[at].supplier
+  first = @rng.between(draft.first_open_week, draft.policy.weeks - 1)
+  if not draft.accounts[supplier].is_stopped(first) or @rng.chance(0.5) {
+    return moves.pay_down(edit draft, at, first)
+  }
+
+  bills = @shuffled_bills(draft, supplier)
+  for week in first..=@rng.between(first, draft.policy.weeks - 1) {
+    moves.restore_deliveries(edit draft, supplier, week, bills)
+  }
+}
+
+fn Search.refill(edit self, edit draft: Draft, bills: [Size]) {
+  @effort_left -= bills.size
+  for at in bills {
+    supplier = draft.items[at].supplier
+    account = draft.accounts[supplier]
+    if account.has_stop() and (account.supplier.is_essential or @rng.chance(0.5)) {
+      moves.keep_delivering(edit draft, supplier, @shuffled_bills(draft, supplier))
+    }
+  }
+
+  if draft.stage is :essentials {
+    for at in bills { moves.trim(edit draft, at) }
+    return
+  }
+
+  // A partial payment takes any cash that there is, so whole bills often get the first turn.
+  may_split = @rng.chance(0.5)
+  for at in bills {
+    moves.pay_when_possible(edit draft, at, may_split: may_split)
+  }
+
+  if not may_split {
+    for at in bills { moves.pay_when_possible(edit draft, at) }
+  }
+}
+
+fn Search.shuffled_bills(edit self, draft: Draft, supplier: Size) -> List<Size> {
+  var bills = copy draft.accounts[supplier].bills
+  @effort_left -= bills.size
+  @rng.shuffle(edit bills)
+  bills
+}
