@@ -4,7 +4,7 @@
 import ./books { Books, Money, Policy, Supplier }
 import ./cash { Forecast }
 import ./ledger { Payment }
-import ./terms { Terms, parts_per_cent }
+import ./terms { Standing, Terms, parts_per_cent }
 
 // Essential payments are planned first, and may use the cushion. The remainder may not.
 pub type Stage = essentials | remainder
@@ -14,9 +14,8 @@ pub data Item { terms: Terms, supplier: Size, owed: List<Int> }
 
 pub data Account {
   supplier: Supplier,
-  bills: List<Size>,       // Oldest due date first.
-  credit_used: List<Int>,  // For each week.
-  blockers: List<Int>,     // For each week, how many bills are late enough to stop deliveries.
+  bills: List<Size>,          // Oldest due date first.
+  standings: List<Standing>,  // One for each week.
 }
 
 // What's bad about a plan, added up over its weeks.
@@ -47,13 +46,11 @@ pub type Draft {
 pub fn Draft.new(books: Books) -> Draft {
   policy = books.policy
   forecast = Forecast(books, [])
-  zeros = List.filled(policy.weeks, 0)
+  standings = List.filled(policy.weeks, Standing {})
   var draft = Draft {
     policy,
     items: [],
-    accounts: books.suppliers.map(supplier => {
-      Account { supplier, bills: [], credit_used: zeros, blockers: zeros }
-    }),
+    accounts: books.suppliers.map(supplier => { Account { supplier, bills: [], standings } }),
     spare: List.filled_by(
       policy.weeks,
       week => forecast.lowest_from(policy.pay_day(week)).balance.units,
@@ -95,22 +92,9 @@ pub fn Draft.short_week(self) -> Int? {
   none
 }
 
-// How much more could be owed before deliveries stop. It's negative over the limit.
-pub fn Account.credit_left(self, week: Int) -> Int? {
-  (try @supplier.credit_limit).units - @credit_used[week]
-}
-
-pub fn Account.is_stopped(self, week: Int) -> Bool {
-  @blockers[week] > 0 or (@credit_left(week) is some(left) and left < 0)
-}
-
-pub fn Account.has_stop(self) -> Bool {
-  for week in 0..@blockers.size {
-    if @is_stopped(week) { return true }
-  }
-
-  false
-}
+pub fn Account.credit_left(self, week: Int) -> Int? { @standings[week].credit_left(@supplier) }
+pub fn Account.is_stopped(self, week: Int) -> Bool { @standings[week].is_stopped(@supplier) }
+pub fn Account.has_stop(self) -> Bool { @standings.any(standing => standing.is_stopped(@supplier)) }
 
 // The cash that has gone to this bill by the end of a week's payment day.
 pub fn Item.paid_by(self, week: Int) -> Int {
@@ -215,8 +199,7 @@ fn Draft.count(edit self, at: Size, week: Int, before: Int, after: Int) {
 
   edit account = @accounts[@items[at].supplier]
   was_stopped = account.is_stopped(week)
-  if terms.uses_credit(week) { account.credit_used[week] += after - before }
-  if terms.stops_deliveries(week) { account.blockers[week] += after.sign() - before.sign() }
+  account.standings[week].change(terms, week, before, after)
   if account.is_stopped(week) == was_stopped { return }
 
   stops = if was_stopped { -1 } else { 1 }

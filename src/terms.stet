@@ -104,6 +104,27 @@ pub fn Terms.price_in_parts(self, week: Int, owed: Int) -> i128 {
   i128(@discount_lost(week) + @fee(week)) * parts_per_cent + @interest_parts(week, owed)
 }
 
+// How one supplier's account stands in one week.
+pub data Standing {
+  credit_used: Int = 0,
+  blockers: Int = 0,  // How many bills are late enough to stop deliveries.
+}
+
+// Counts a change in what's owed on one of the supplier's bills.
+pub fn Standing.change(edit self, terms: Terms, week: Int, before: Int, after: Int) {
+  if terms.uses_credit(week) { @credit_used += after - before }
+  if terms.stops_deliveries(week) { @blockers += after.sign() - before.sign() }
+}
+
+// How much more could be owed before deliveries stop. It's negative over the limit.
+pub fn Standing.credit_left(self, supplier: Supplier) -> Int? {
+  (try supplier.credit_limit).units - @credit_used
+}
+
+pub fn Standing.is_stopped(self, supplier: Supplier) -> Bool {
+  @blockers > 0 or (@credit_left(supplier) is some(left) and left < 0)
+}
+
 // However long a bill waits, its fee is in the price of one week at most, and so is its discount.
 pub proof fn charged_once(terms: Terms, first: Int, second: Int, owed: Int, still_owed: Int) {
   require first < second
