@@ -1,0 +1,110 @@
+import random
+import ./model
+import ./samples { books_of, day, owe, payroll, receive }
+
+test "each week lists what's paid and why, and what each deferral costs" {
+  dairy = Supplier {
+    name: "Dairy",
+    late_fee: 25,
+    monthly_interest: 3,
+    stop_after_days: 7,
+    stop_cost: 40,
+  }
+
+  var books = books_of([dairy, Supplier { name: "Gas" }], cash: 100, weeks: 2, wait_limit: 10)
+  owe(edit books, "Dairy", 1000, due: 2)
+  owe(edit books, "Gas", 100, due: 3)
+  owe(edit books, "Gas", 500, due: 14)
+  plan = Plan(books)
+  payment = Payment { bill: 1, date: day(0), amount: 100 }
+  late = Deferral {
+    bill: 0,
+    amount: 1000,
+    price: Price { late_fee: 25, interest: 5 },
+    days_late: 5,
+    is_over_limit: false,
+  }
+
+  later = Deferral { ..late, price: Price { interest: 7 }, days_late: 12, is_over_limit: true }
+  expect plan.weeks == [
+    Week {
+      date: day(0),
+      payments: [Listed { payment, reason: :due, still_owed: 0 }],
+      deferrals: [late],
+      stops: [],
+      balance: 0,
+    },
+    Week {
+      date: day(7),
+      payments: [],
+      deferrals: [later],
+      stops: [Stop { supplier: 0, cost: 40 }],
+      balance: 0,
+    },
+  ]
+
+  expect plan.cost() == 77
+}
+
+test "a payment gives its weightiest reason" {
+  suppliers = [
+    Supplier { name: "Mill", credit_limit: 50, late_fee: 5 },
+    Supplier { name: "Dairy", discount: 2, discount_days: 10, late_fee: 5 },
+  ]
+
+  var books = books_of(suppliers, cash: 1000, weeks: 1, wait_limit: 30)
+  owe(edit books, "Mill", 100, due: -40)
+  owe(edit books, "Dairy", 100, due: -40)
+  owe(edit books, "Dairy", 100, due: 3, issued: -8)
+  owe(edit books, "Dairy", 100, due: 3)
+  owe(edit books, "Dairy", 100, due: -3)
+  expect Plan(books).weeks[0].payments.map(listed => listed.reason)
+    == [:deliveries, :wait_limit, :discount, :late_charges, :due]
+}
+
+test "a payroll that can't be met is reported with what's missing" {
+  var books = books_of([], cash: 100)
+  payroll(edit books, 300, on: 20)
+  payroll(edit books, 100, on: 6)
+  receive(edit books, 50, on: 9)
+  plan = Plan(books)
+  expect plan.shortfalls == [Shortfall { obligation: books.obligations[0], missing: 250 }]
+  expect plan.low == Low { date: day(20), balance: -250 }
+}
+
+type BillCount = Int where 0 <= it <= 9
+
+test "the lists have every payment, stop, overlong wait and cost that the model finds" (
+  seed: u64,
+  bills: BillCount,
+) {
+  var rng = random.new(seed)
+  books = model.random_books(edit rng, bills, step: 1, has_partial: true)
+  plan = Plan(books)
+  payments = plan.ledger.payments
+  expect plan.weeks.flat_map(week => week.payments.map(listed => listed.payment)) == payments
+
+  var overlong = 0
+  for number, week in plan.weeks {
+    for at in 0..books.suppliers.size {
+      expect week.stops.any(stop => stop.supplier == at)
+        == model.is_stopped(books, payments, at, number)
+    }
+
+    for deferral in week.deferrals {
+      expect deferral.amount == model.owed_after(books, payments, deferral.bill, week.date)
+      if deferral.is_over_limit {
+        overlong += deferral.amount.units * (deferral.days_late - books.policy.wait_limit)
+      }
+    }
+
+    for listed in week.payments {
+      if listed.reason is :due {
+        expect books.bills[listed.payment.bill].due < day(7 * number + 7)
+      }
+    }
+  }
+
+  verdict = model.judge(books, payments)
+  expect plan.cost().units == verdict.cost and overlong == verdict.overlong
+}
