@@ -1,0 +1,164 @@
+// Writes a plan for the bookkeeper to read.
+
+import unicode { Align }
+import ./books { Books, Money }
+import ./plan { Plan, Week }
+
+pub fn text_of(plan: Plan) -> Text {
+  var sections: List<Text> = [summary(plan)]
+  alerts = warnings(plan)
+  if not alerts.is_empty() {
+    sections.push("Warnings\n" + indented(alerts.map(line => [line]), []))
+  }
+
+  for week in plan.weeks { sections.push(week_section(plan.ledger.books, week)) }
+  sections.push(bills_section(plan))
+  sections.join("\n")
+}
+
+// What the plan couldn't protect, with the worst first.
+pub fn warnings(plan: Plan) -> List<Text> {
+  books = plan.ledger.books
+  var lines = List<Text>()
+  for shortfall in plan.shortfalls {
+    due = shortfall.obligation
+    kind = if due.is_payroll { "Payroll" } else { "A fixed obligation" }
+    lines.push(
+      "{kind} can't be met on {due.date} ({due.name}): cash is {money(shortfall.missing)} short."
+    )
+  }
+
+  if plan.low.balance < books.policy.cushion {
+    lines.push("Cash falls below the cushion, to {money(plan.low.balance)} on {plan.low.date}.")
+  }
+
+  stops = plan.weeks.flat_map(week => week.stops.map(stop => (stop.supplier, week.date)))
+  for at, weeks in stops.group_by(stop => stop.0) {
+    supplier = books.suppliers[at]
+    if not supplier.is_essential { continue }
+    length = weeks.size.with_noun("week", "weeks")
+    lines.push(
+      "{supplier.name} is essential, and won't deliver for {length}, first on {weeks[0].1}."
+    )
+  }
+
+  var overlong = Set<Size>()
+  for week in plan.weeks {
+    for deferral in week.deferrals {
+      if not deferral.is_over_limit or not overlong.add(deferral.bill) { continue }
+      name = name_cells(books, deferral.bill).join(" ")
+      lines.push("{name} waits beyond the limit, from the week of {week.date}.")
+    }
+  }
+
+  lines
+}
+
+fn summary(plan: Plan) -> Text {
+  books = plan.ledger.books
+  policy = books.policy
+  last_payroll = books.obligations.filter(due => due.is_payroll).max_by(due => due.date)
+  payrolls = if last_payroll is some(last) { "up to {last.date}" } else { "none" }
+  "Plan for {policy.weeks.with_noun("week", "weeks")} from {policy.start}\n" + indented(
+    [
+      ["Lowest cash", "{money(plan.low.balance)} on {plan.low.date}"],
+      ["Cushion", money(policy.cushion)],
+      ["Payrolls listed", payrolls],
+      ["Cost of deferrals and stops", money(plan.cost())],
+    ],
+    [],
+  )
+}
+
+fn week_section(books: Books, week: Week) -> Text {
+  total = week.payments.sum(listed => listed.payment.amount)
+  var text = "{week.date}: pay {money(total)}, and end the day with {money(week.balance)}\n"
+
+  payments = week.payments.map(listed => {
+    payment = listed.payment
+    why = if payment.is_optional {
+      "{listed.reason.text}"
+    } else {
+      "{listed.reason.text}, from the cushion"
+    }
+
+    name_cells(books, payment.bill)
+      + amounts([payment.amount, payment.discount, listed.still_owed])
+      + [why]
+  })
+
+  text += table_of(["Pay", "Invoice"], ["Amount", "Discount", "Still owed"], payments, "Why")
+
+  deferrals = week.deferrals.map(deferral => {
+    price = deferral.price
+    late = if deferral.days_late == 0 { "-" } else { "{deferral.days_late}" }
+    name_cells(books, deferral.bill)
+      + amounts([
+        deferral.amount,
+        price.lost_discount,
+        price.late_fee,
+        price.interest,
+        price.total(),
+      ])
+      + [late, if deferral.is_over_limit { "over the limit" } else { "" }]
+  })
+
+  headings = ["Amount", "Lost discount", "Late fee", "Interest", "Price", "Days late"]
+  text += table_of(["Defer", "Invoice"], headings, deferrals)
+
+  stops = week.stops.map(stop => [books.suppliers[stop.supplier].name] + amounts([stop.cost]))
+  text + table_of(["No deliveries"], ["Price"], stops)
+}
+
+fn bills_section(plan: Plan) -> Text {
+  books = plan.ledger.books
+  var prices = List.filled(books.bills.size, Money(0))
+  for week in plan.weeks {
+    for deferral in week.deferrals { prices[deferral.bill] += deferral.price.total() }
+  }
+
+  var rows = List<List<Text>>(), totals = List.filled(5, Money(0))
+  for at, bill in books.bills {
+    outcome = plan.ledger.outcomes[at]
+    figures: List<Money> = [
+      bill.amount,
+      outcome.paid,
+      outcome.discount,
+      outcome.deferred,
+      prices[at],
+    ]
+    for column, figure in figures { totals[column] += figure }
+    rows.push(
+      name_cells(books, at) + amounts(figures) + [if bill.is_disputed { "disputed" } else { "" }]
+    )
+  }
+
+  rows.push(["Total", ""] + amounts(totals))
+  "Every bill, as of {books.policy.pay_day(books.policy.weeks)}\n"
+    + table_of(["Supplier", "Invoice"], ["Billed", "Paid", "Discount", "Deferred", "Price"], rows)
+}
+
+fn name_cells(books: Books, at: Size) -> List<Text> {
+  bill = books.bills[at]
+  [books.suppliers[bill.supplier].name, bill.invoice]
+}
+
+fn money(amount: Money) -> Text { amount.text().with_commas() }
+
+fn amounts(figures: [Money]) -> List<Text> {
+  figures.map(figure => if figure == 0 { "-" } else { money(figure) })
+}
+
+// A table has names on the left, then figures, and then a note. It's left out if it has no rows.
+fn table_of(names: [Str], figures: [Str], rows: [List<Text>], note: Str = "") -> Text {
+  if rows.is_empty() { return "" }
+  header = (names + figures + [note]).map(heading => "{heading}")
+  indented(
+    [header] + rows,
+    List.filled(names.size, Align.left) + List.filled(figures.size, Align.right),
+  )
+}
+
+fn indented(rows: [List<Text>], alignments: [Align]) -> Text {
+  unicode.format_table(rows, alignments).lines().map(line => "  {line.trim_end()}\n").join("")
+}
