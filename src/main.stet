@@ -5,6 +5,7 @@ import io
 import system
 import time { Date }
 import ./books { Amount, Balance, Books, Days, Policy, Weeks }
+import ./export { Listing }
 import ./input { Sheet }
 import ./plan { Plan }
 import ./report
@@ -18,6 +19,7 @@ data Options {
   cushion: Amount,        // the least cash that an optional payment may leave
   wait_limit: Days = 60,  // how many days past due any bill should be left
   weeks: Weeks = 8,       // how many weekly payment days to plan
+  csv: Listing?,          // print just this list, as CSV
 }
 
 Options is cli.Cli {
@@ -26,6 +28,7 @@ Options is cli.Cli {
   cash as "--cash AMOUNT"
   cushion as "--cushion AMOUNT"
   wait_limit as "--wait-limit DAYS"
+  csv as "--csv"
 }
 
 const cannot_meet_obligation: u8 = 1
@@ -64,7 +67,14 @@ fn main() -> u8 {
   }
 
   plan = Plan(client)
-  io.with_stdout(add => add(report.text_of(plan))) catch e {
+  output = if options.csv is some(listing) {
+    for warning in report.warnings(plan) { Log.line("warning: {system.unquoted_line(warning)}") }
+    export.csv_of(plan, listing)
+  } else {
+    report.text_of(plan)
+  }
+
+  io.with_stdout(add => add(output)) catch e {
     return complain(output_lost, "the plan is incomplete: {e}")
   }
 

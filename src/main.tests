@@ -51,6 +51,15 @@ test "a payment from the cushion is marked" with scenarios {
   })
 }
 
+test "a list is printed as CSV, with any warnings kept out of it" with scenarios {
+  with_example(() => {
+    run = run_command("in {policy} --cash 5000 --csv payments")
+    expect run.stdout.lines()[1]
+      == "2027-01-08,Stone Mill,M-311,1850.00,0.00,950.00,deliveries,true"
+    expect run.stderr == "warning: Cash falls below the cushion, to 909.50 on 2027-01-15.\n"
+  })
+}
+
 test "bad input gets a message and no plan" with scenarios {
   with_example(() => {
     expect run_command("out {policy} --cash 1")

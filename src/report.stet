@@ -138,7 +138,7 @@ fn bills_section(plan: Plan) -> Text {
     + table_of(["Supplier", "Invoice"], ["Billed", "Paid", "Discount", "Deferred", "Price"], rows)
 }
 
-fn name_cells(books: Books, at: Size) -> List<Text> {
+pub fn name_cells(books: Books, at: Size) -> List<Text> {
   bill = books.bills[at]
   [books.suppliers[bill.supplier].name, bill.invoice]
 }
