@@ -1,0 +1,77 @@
+#!/usr/bin/env python3
+"""Plans a large client with the built program, and checks the payments that it prints."""
+import csv
+import io
+import os
+import random
+import subprocess
+import sys
+from collections import Counter
+from datetime import date, timedelta
+from decimal import Decimal
+
+BILLS = int(sys.argv[1]) if len(sys.argv) > 1 else 2000
+SUPPLIERS = int(sys.argv[2]) if len(sys.argv) > 2 else BILLS // 10
+WEEKS = int(sys.argv[3]) if len(sys.argv) > 3 else 13
+START = date(2027, 1, 8)
+CASH, CUSHION = 300 * BILLS, 50 * BILLS
+rng = random.Random(1)
+
+
+def day(number):
+    return START + timedelta(number)
+
+
+def write(name, header, rows):
+    with open(f"client/{name}.csv", "w", newline="") as file:
+        csv.writer(file).writerows([header.split()] + rows)
+
+
+suppliers = [
+    [f"S{at}", rng.choice([14, 30, 45]), rng.choice([0, 0, 1, 2]), 10, rng.choice([0, 25, 60]),
+     rng.choice([0, 1, 1.5]), rng.choice(["", 600 * BILLS // SUPPLIERS]), rng.choice(["", 45]),
+     rng.randrange(300), rng.random() < 0.15, rng.random() < 0.4]
+    for at in range(SUPPLIERS)
+]
+bills = [
+    [rng.choice(suppliers)[0], at, day(rng.randrange(-50, 40)), "",
+     Decimal(int(rng.lognormvariate(11, 1))) / 100, rng.random() < 0.03]
+    for at in range(BILLS)
+]
+receipts = [["Sales", day(7 * week + 3), 120 * BILLS] for week in range(WEEKS + 1)]
+payrolls = [["Wages", day(7 * week + 6), 160 * BILLS, True] for week in range(0, WEEKS + 1, 2)]
+
+os.makedirs("client", exist_ok=True)
+write("suppliers", "name net_days discount_percent discount_days late_fee monthly_interest_percent "
+      "credit_limit stop_after_days stop_cost essential accepts_partial", suppliers)
+write("bills", "supplier invoice issued due amount disputed", bills)
+write("receipts", "name date amount", receipts)
+write("obligations", "name date amount payroll", payrolls)
+
+options = f"client --start {START} --cash {CASH} --cushion {CUSHION} --weeks {WEEKS} --csv payments"
+run = subprocess.run([os.environ["PROGRAM"]] + options.split(), capture_output=True, text=True)
+assert run.returncode == 0, run.stderr
+payments = list(csv.DictReader(io.StringIO(run.stdout)))
+assert len(payments) > BILLS // 4
+
+changes = Counter()
+for _, when, amount in receipts:
+    changes[when] += amount
+for _, when, amount, _ in payrolls:
+    changes[when] -= amount
+
+accepts_partial = {supplier[0]: supplier[-1] for supplier in suppliers}
+owed = [bill[4] for bill in bills]
+for payment in payments:
+    at, amount = int(payment["invoice"]), Decimal(payment["amount"])
+    changes[date.fromisoformat(payment["date"])] -= amount
+    owed[at] -= amount + Decimal(payment["discount"])
+    assert not bills[at][5], payment
+    assert owed[at] == Decimal(payment["still_owed"]) >= 0, payment
+    assert owed[at] == 0 or accepts_partial[payment["supplier"]], payment
+
+first_optional = min(payment["date"] for payment in payments if payment["uses_cushion"] == "false")
+balance = CASH
+for when in sorted(changes):
+    balance += changes[when]
+    assert balance >= (CUSHION if str(when) >= first_optional else 0), (when, balance)
