@@ -6,10 +6,13 @@ import random { Rng }
 import ./draft { Draft }
 import ./moves { Keep }
 
-// The effort is counted in bills that are rescheduled, and not in time, and the seed is fixed. So
-// the same books always get the same plan.
+// The seed is fixed, and effort is counted in bills that are rescheduled and not in time. So the
+// same books always get the same plan.
 const seed = 1
-const effort_per_bill = 3000
+
+// The pairs to trade grow with the square of the number of bills, and so does the effort, until
+// that takes a few seconds. Every bill gets a fair share however many there are.
+fn effort_for(bills: Size) -> Int { max(3000 * bills, min(100 * bills * bills, 4_000_000)) }
 
 const max_picks = 60  // How many bills a trade looks at for the cash that it needs.
 
@@ -27,7 +30,7 @@ pub fn improve(edit draft: Draft) {
   }
 
   if draft.first_open_week == draft.policy.weeks { return }
-  var search = Search { rng: random.new(seed), effort_left: effort_per_bill * bills.size, bills }
+  var search = Search { rng: random.new(seed), effort_left: effort_for(bills.size), bills }
   while search.effort_left > 0 { _ = draft.attempt(trial => search.trade(edit trial)) }
 }
 
