@@ -89,6 +89,8 @@ pub fn Books.new(policy: Policy) -> Books {
 }
 
 pub fn Books.add_supplier(edit self, take supplier: Supplier) {
+  claim @suppliers == if succeeds { old @suppliers + [old supplier] } else { old @suppliers }
+
   name = unicode.name_key(supplier.name)
   if name.is_empty() { fail Problem.blank_name }
   if @supplier_by_name.has(name) { fail Problem.repeated_name }
@@ -99,6 +101,14 @@ pub fn Books.add_supplier(edit self, take supplier: Supplier) {
 }
 
 pub fn Books.add_bill(edit self, bill: Bill) {
+  claim if succeeds {
+    @bills.last() is some(added)
+      and @bills == old @bills + [added]
+      and added.amount == bill.amount
+      and added.issued == bill.issued
+      and added.is_disputed == bill.is_disputed
+  }
+
   supplier =
     @supplier_by_name.get(unicode.name_key(bill.supplier)) else fail Problem.unknown_supplier
 
@@ -127,12 +137,17 @@ pub fn Books.add_bill(edit self, bill: Bill) {
 // A receipt or an obligation from before the start is refused, since there's no telling whether
 // the opening cash includes it.
 pub fn Books.add_receipt(edit self, take receipt: Receipt) {
+  claim @receipts == if succeeds { old @receipts + [old receipt] } else { old @receipts }
+
   if receipt.date < @policy.start { fail Problem.before_start }
   @count(receipt.amount)
   @receipts.push(receipt)
 }
 
 pub fn Books.add_obligation(edit self, take obligation: Obligation) {
+  claim @obligations
+    == if succeeds { old @obligations + [old obligation] } else { old @obligations }
+
   if obligation.date < @policy.start { fail Problem.before_start }
   @count(obligation.amount)
   @obligations.push(obligation)
