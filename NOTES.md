@@ -18,3 +18,31 @@
 6. Cash goes first to keeping essential suppliers delivering, then to those who would wait beyond the
    limit, and then to where it avoids the most cost. A stop or an overlong wait is always reported.
 7. The price shown for a deferral is what the supplier's terms charge for it.
+
+## Other rules
+- Payments are made once a week. A bill that's left unpaid on one payment day waits until the next, and
+  its price, its lateness and its supplier's deliveries are judged by that.
+- Cash is judged at the end of each day, so a receipt can be spent on the day that it's expected.
+- A plan looks after suppliers only up to the first payment day after its last. It keeps nothing back
+  for what they need later, so it should be made again each week.
+- If an obligation would overdraw the account with no supplier paid, nobody is paid on or before that
+  day. The plan never drops one obligation to meet another.
+- If essential suppliers can't all be kept delivering, the plan makes their stop costs least, and then
+  their stopped weeks fewest.
+- If the waiting limit can't be met, each amount counts by how far past the limit it is, so the oldest
+  debts come first.
+- A discount is on the whole amount that was entered, is rounded down, and is taken by the payment that
+  settles the bill within the discount days.
+- A late fee is charged once, when a bill goes past due. It isn't counted for a bill that was past due
+  before the start.
+- Interest is simple, accrues daily on a 30-day month, and is rounded to the cent for each week.
+- A disputed bill uses up credit and counts as deferred, but it's never late and never stops deliveries
+  by its age.
+- A bill that's issued in the future uses up credit from its own week, and can't be paid before its date.
+- A partial payment has no least size.
+- Names and invoice numbers are compared without regard to case. A repeated supplier, or a repeated
+  invoice for one supplier, is refused.
+- A negative amount, such as a credit note, is refused, though the opening cash may be negative. So is
+  a receipt or an obligation that's dated before the start.
+- So that totals fit in 64 bits, a plan has at most 520 weeks, percentages are under 100, and the amounts
+  in the books add up to at most ten trillion.
