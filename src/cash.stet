@@ -57,6 +57,8 @@ pub fn Forecast.lowest_from(self, first: Date) -> Low {
   var low = Low { date: first, balance: @balance_on(first) }, balance = @opening
   for at, movement in @movements {
     invariant balance.units == @opening.units + @movements[..at].sum(each => each.amount.units)
+
+    // The low is a real day's balance, and no day that has been passed has a lower one.
     invariant low.date >= first and low.balance.units == @cents_on(low.date)
     invariant low.balance.units <= @cents_on(first)
     invariant every date: Date {
@@ -65,6 +67,7 @@ pub fn Forecast.lowest_from(self, first: Date) -> Low {
       }
     }
 
+    // The running total is the balance on each day from this movement until the next.
     prove every date: Date {
       if date >= movement.date and (at + 1 == @movements.size or date < @movements[at + 1].date) {
         @cents_on(date) == balance.units + movement.amount.units

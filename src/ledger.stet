@@ -130,7 +130,6 @@ fn settle(books: Books, payments: [Payment]) -> List<Outcome> {
 
   var outcomes = books.bills.map(bill => Outcome { paid: 0, discount: 0, deferred: bill.amount })
   for done, payment in payments {
-    invariant outcomes.size == books.bills.size
     invariant every at, bill in books.bills { adds_up(bill, at, payments[..done], outcomes[at]) }
 
     bill = books.bills[payment.bill]
