@@ -72,6 +72,20 @@ pub fn pay_down(edit draft: Draft, at: Size, week: Int, most: Int = 0) {
   draft.reschedule(at, owed)
 }
 
+// Settles a bill on the last payment day for its discount, whether or not there's cash for it.
+// Returns false if there's no such day.
+pub fn take_discount(edit draft: Draft, at: Size) -> Bool {
+  terms = draft.items[at].terms
+  for week in reverse draft.first_open_week..draft.policy.weeks {
+    if terms.is_payable(week) and terms.discount_in(week) > 0 {
+      pay_down(edit draft, at, week)
+      return true
+    }
+  }
+
+  false
+}
+
 // Pays what a supplier needs in order to deliver this week, whether or not there's cash for it.
 // If it's over its credit limit, that's paid off from these bills, in this order.
 pub fn restore_deliveries(edit draft: Draft, supplier: Size, week: Int, bills: [Size]) {

@@ -40,6 +40,15 @@ fn Search.trade(edit self, edit draft: Draft) {
   wanted = @any_bill()
   var displaced = List<Size>()
   while @rng.chance(0.5) { displaced.push(@put_off(edit draft, @any_bill())) }
+
+  // An essential supplier's deliveries may be affordable only with several discounts at once.
+  if draft.stage is :essentials and @rng.chance(0.2) {
+    bills = @shuffled_bills(draft, draft.items[wanted].supplier)
+    for at in bills[..@rng.between(1, bills.size)] {
+      if moves.take_discount(edit draft, at) { displaced.push(at) }
+    }
+  }
+
   @force(edit draft, wanted)
 
   for _ in 0..max_picks {

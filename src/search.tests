@@ -2,7 +2,7 @@ import ./books { Books, Money, Supplier }
 import ./ledger { Payment }
 import ./model { Verdict, judge, lowest_balance, random_books }
 import ./planner { choose }
-import ./samples { books_of, day, owe, paid }
+import ./samples { books_of, day, owe, paid, receive }
 
 test "two smaller bills are paid when together they avoid more than the best-looking one" {
   suppliers = [Supplier { name: "Gas", late_fee: 70 }, Supplier { name: "Ink", late_fee: 50 }]
@@ -34,6 +34,26 @@ test "an essential bill is paid early if there's only cash for it with its disco
   var books = books_of([mill], cash: 980, cushion: 100)
   owe(edit books, "Mill", 1000, due: 25, issued: 0)
   expect paid(choose(books)) == ["B0 day 7: 980.00!"]
+}
+
+test "several discounts are taken together if only that keeps an essential supplier delivering" {
+  mill = Supplier {
+    name: "Mill",
+    is_essential: true,
+    stop_after_days: 12,
+    credit_limit: 2162.20,
+    discount: 60,
+    discount_days: 5,
+  }
+
+  var books = books_of([mill], cash: 2399.18, cushion: 353.45)
+  owe(edit books, "Mill", 510, due: 13, issued: 4)
+  owe(edit books, "Mill", 420, due: -10)
+  owe(edit books, "Mill", 1320, due: -14)
+  owe(edit books, "Mill", 1440, due: -4)
+  owe(edit books, "Mill", 930, due: 9, issued: 5)
+  receive(edit books, 1481.97, on: 21)
+  expect choose(books).outcomes.all(outcome => outcome.deferred == 0)
 }
 
 // Tries every way to pay whole bills from `at` on, without taking cash below the floor.
