@@ -95,5 +95,5 @@ past due, and a bill's late fee and lost discount are each in one week's price a
   every plan finds none that's better. On books of 200 to 1,000 bills, a much longer search has saved
   up to 6% more.
 
-The same books always get the same plan. Over 13 weeks, 200 to 2,000 bills take about 3 seconds, and
-20,000 take about 40.
+The same books always get the same plan. Over 13 weeks, 200 to 2,000 bills take 2 to 4 seconds, and
+20,000 take 30 to 40.
