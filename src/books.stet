@@ -82,14 +82,36 @@ pub type Books {
   invoices: Set<(Size, Text)> = Set(),
   total: Amount = 0,
 }
+  claim every bill in @bills { bill.supplier < @suppliers.size and bill.issued <= bill.due }
+
+  // The index finds every supplier by its name, so no two suppliers have the same one.
+  claim every name, at in @supplier_by_name {
+    at < @suppliers.size and unicode.name_key(@suppliers[at].name) == name
+  }
+
+  claim every at, supplier in @suppliers {
+    @supplier_by_name.get(unicode.name_key(supplier.name)) == at
+  }
+
+pub spec fn is_same_name(a: Str, b: Str) -> Bool { unicode.name_key(a) == unicode.name_key(b) }
 
 pub fn Books.new(policy: Policy) -> Books {
+  claim if succeeds {
+    result.policy == policy
+      and result.suppliers.is_empty()
+      and result.bills.is_empty()
+      and result.receipts.is_empty()
+      and result.obligations.is_empty()
+  }
+
   if policy.start.plus_days(7 * policy.weeks) is none { fail Problem.date_too_late }
   Books { policy }
 }
 
 pub fn Books.add_supplier(edit self, take supplier: Supplier) {
   claim @suppliers == if succeeds { old @suppliers + [old supplier] } else { old @suppliers }
+  claim @policy == old @policy and @bills == old @bills
+  claim @receipts == old @receipts and @obligations == old @obligations
 
   name = unicode.name_key(supplier.name)
   if name.is_empty() { fail Problem.blank_name }
@@ -104,10 +126,33 @@ pub fn Books.add_bill(edit self, bill: Bill) {
   claim if succeeds {
     @bills.last() is some(added)
       and @bills == old @bills + [added]
+      and added.invoice == bill.invoice
       and added.amount == bill.amount
       and added.issued == bill.issued
       and added.is_disputed == bill.is_disputed
   }
+
+  // It's held under the supplier that it names, who is the only one of that name.
+  claim if succeeds and @bills.last() is some(added) {
+    every at, supplier in @suppliers {
+      (at == added.supplier) == is_same_name(supplier.name, bill.supplier)
+    }
+  }
+
+  claim if succeeds and @bills.last() is some(added) {
+    if bill.due is some(date) {
+      added.due == date
+    } else {
+      time.days_between(bill.issued, added.due) == @suppliers[added.supplier].net_days
+    }
+  }
+
+  claim (fails Problem.unknown_supplier)
+    == not @suppliers.any(supplier => is_same_name(supplier.name, bill.supplier))
+
+  claim if fails { @bills == old @bills }
+  claim @policy == old @policy and @suppliers == old @suppliers
+  claim @receipts == old @receipts and @obligations == old @obligations
 
   supplier =
     @supplier_by_name.get(unicode.name_key(bill.supplier)) else fail Problem.unknown_supplier
@@ -138,6 +183,8 @@ pub fn Books.add_bill(edit self, bill: Bill) {
 // the opening cash includes it.
 pub fn Books.add_receipt(edit self, take receipt: Receipt) {
   claim @receipts == if succeeds { old @receipts + [old receipt] } else { old @receipts }
+  claim @policy == old @policy and @suppliers == old @suppliers
+  claim @bills == old @bills and @obligations == old @obligations
 
   if receipt.date < @policy.start { fail Problem.before_start }
   @count(receipt.amount)
@@ -147,6 +194,8 @@ pub fn Books.add_receipt(edit self, take receipt: Receipt) {
 pub fn Books.add_obligation(edit self, take obligation: Obligation) {
   claim @obligations
     == if succeeds { old @obligations + [old obligation] } else { old @obligations }
+  claim @policy == old @policy and @suppliers == old @suppliers
+  claim @bills == old @bills and @receipts == old @receipts
 
   if obligation.date < @policy.start { fail Problem.before_start }
   @count(obligation.amount)
@@ -159,5 +208,7 @@ fn Books.count(edit self, amount: Money) {
 
 // Weeks count from 0. Week `weeks` is the first one after the plan, and its day ends the plan.
 pub fn Policy.pay_day(self, week: Int) -> Date {
+  claim time.days_between(@start, result) == 7 * week
+
   @start.plus_days(7 * week) else panic("Books.new checked that the plan's dates exist")
 }
