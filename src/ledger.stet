@@ -19,6 +19,8 @@ pub data Outcome { paid: Money, discount: Money, deferred: Money }
 
 pub table Breach  | message: Str {
   no_such_payment | "a payment is for no bill or no money"
+  not_payment_day | "a payment isn't on one of the plan's payment days"
+  out_of_order    | "the payments aren't in order of date"
   disputed        | "a disputed bill is paid"
   too_early       | "a bill is paid before it's issued"
   partial         | "a partial payment goes to a supplier who refuses them"
@@ -38,13 +40,22 @@ pub spec fn cents_on(books: Books, payments: [Payment], date: Date) -> Int {
 pub spec fn is_allowed(books: Books, payment: Payment) -> Bool {
   bill = books.bills.get(payment.bill) else return false
   supplier = books.suppliers.get(bill.supplier) else return false
+  day = time.days_between(books.policy.start, payment.date)
   payment.amount > 0
     and payment.discount >= 0
+    and 0 <= day < 7 * books.policy.weeks
+    and day % 7 == 0
     and not bill.is_disputed
     and payment.date >= bill.issued
     and (supplier.accepts_partial
       or payment.amount.units + payment.discount.units == bill.amount.units)
     and (payment.is_optional or supplier.is_essential)
+}
+
+pub spec fn is_in_order(payments: [Payment]) -> Bool {
+  every i in 0..payments.size {
+    every j in i..payments.size { payments[i].date <= payments[j].date }
+  }
 }
 
 pub spec fn adds_up(bill: OpenBill, at: Int, payments: [Payment], outcome: Outcome) -> Bool {
@@ -61,6 +72,7 @@ pub type Ledger {
   pub readonly outcomes: List<Outcome>,  // One for each bill.
 }
   claim every payment in @payments { is_allowed(@books, payment) }
+  claim is_in_order(@payments)
   claim @outcomes.size == @books.bills.size
   claim every at, bill in @books.bills { adds_up(bill, at, @payments, @outcomes[at]) }
 
@@ -79,13 +91,14 @@ pub type Ledger {
     }
   }
 
-// Each bill's payments have to be in order of date. This fails with the first rule that they break.
+// Fails with the first rule that the payments break.
 pub fn Ledger.new(take books: Books, take payments: List<Payment>) -> Ledger {
   claim if succeeds {
     identical(result.books, old books) and result.payments == old payments
   }
 
   for payment in payments { check_payment(books, payment) }
+  check_order(payments)
   outcomes = settle(books, payments)
 
   forecast = forecast_with(books, payments)
@@ -113,6 +126,8 @@ fn check_payment(books: Books, payment: Payment) {
   bill = books.bills.get(payment.bill) else fail Breach.no_such_payment
   supplier = books.suppliers[bill.supplier]
   if payment.amount <= 0 or payment.discount < 0 { fail Breach.no_such_payment }
+  day = time.days_between(books.policy.start, payment.date)
+  if day < 0 or day >= 7 * books.policy.weeks or day % 7 != 0 { fail Breach.not_payment_day }
   if bill.is_disputed { fail Breach.disputed }
   if payment.date < bill.issued { fail Breach.too_early }
   if not supplier.accepts_partial and payment.discount != bill.amount - payment.amount {
@@ -120,6 +135,16 @@ fn check_payment(books: Books, payment: Payment) {
   }
 
   if not payment.is_optional and not supplier.is_essential { fail Breach.not_essential }
+}
+
+fn check_order(payments: [Payment]) {
+  claim succeeds == is_in_order(payments)
+
+  for at in 1..payments.size {
+    invariant is_in_order(payments[..min(at, payments.size)])
+
+    if payments[at].date < payments[at - 1].date { fail Breach.out_of_order }
+  }
 }
 
 fn settle(books: Books, payments: [Payment]) -> List<Outcome> {

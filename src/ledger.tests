@@ -1,5 +1,5 @@
 import ./books { Supplier }
-import ./samples { books_of, day, owe, payroll }
+import ./samples { books_of, day, owe, payroll, receive }
 
 const whole = 0
 const partial = 1
@@ -30,7 +30,7 @@ fn pay(
 }
 
 test "paid, discounted and deferred amounts are added up for each bill" {
-  ledger = Ledger(sample(), [pay(whole, 490, 7, 10), pay(partial, 200), pay(partial, 310, 14)])
+  ledger = Ledger(sample(), [pay(partial, 200), pay(whole, 490, 7, 10), pay(partial, 310, 14)])
   expect ledger.outcomes == [
     Outcome { paid: 490, discount: 10, deferred: 0 },
     Outcome { paid: 510, discount: 0, deferred: 990 },
@@ -61,7 +61,22 @@ test "a payment that its bill doesn't allow is refused" {
 }
 
 test "a discount has to be in time, of the right size, and on a bill that's settled" {
-  expect Ledger(sample(), [pay(whole, 490, on: 8, discount: 10)]) fails :wrong_discount
+  expect Ledger(sample(), [pay(whole, 490, on: 14, discount: 10)]) fails :wrong_discount
+  var books = sample()
+  owe(edit books, "Dairy", 500, due: 20, issued: -4)
+  expect Ledger(books, [pay(4, 490, on: 7, discount: 10)]) fails :wrong_discount  // A day late.
   expect Ledger(sample(), [pay(whole, 489, discount: 11)]) fails :wrong_discount
   expect Ledger(sample(), [pay(partial, 100, discount: 30)]) fails :wrong_discount
+}
+
+test "a payment that no weekly list would show is refused" {
+  expect Ledger(sample(), [pay(partial, 1, on: each(-7, -1, 1, 6, 22, 28))]) fails :not_payment_day
+  expect Ledger(sample(), [pay(partial, 1, on: 21)]).payments.size == 1
+}
+
+test "a discount can't be had by listing a later payment first" {
+  var books = sample()
+  receive(edit books, 1000, on: 0)
+  payments = [pay(partial, 1000, on: 21), pay(partial, 470, discount: 30)]
+  expect Ledger(books, payments) fails :out_of_order
 }
