@@ -52,6 +52,30 @@ pub spec fn is_allowed(books: Books, payment: Payment) -> Bool {
     and (payment.is_optional or supplier.is_essential)
 }
 
+// A discount is just what the supplier's terms give, and the whole bill is settled within its days.
+pub spec fn is_earned(books: Books, payments: [Payment], payment: Payment) -> Bool {
+  bill = books.bills.get(payment.bill) else return false
+  supplier = books.suppliers.get(bill.supplier) else return false
+  payment.discount.units == bill.amount.units * supplier.discount.units / 10_000
+    and time.days_between(bill.issued, payment.date) <= supplier.discount_days
+    and cents_cleared(payments, payment.bill, payment.date) == bill.amount.units
+}
+
+// How much of a bill has been paid or discounted by the end of a day.
+pub spec fn cents_cleared(payments: [Payment], at: Int, date: Date) -> Int {
+  payments.sum(each => {
+    if each.bill == at and each.date <= date { each.amount.units + each.discount.units } else { 0 }
+  })
+}
+
+// However a bill is paid, its supplier never gives up more than the percentage that it offered, and
+// gives up nothing while any of the bill is deferred.
+pub spec fn is_fair(books: Books, bill: OpenBill, outcome: Outcome) -> Bool {
+  supplier = books.suppliers.get(bill.supplier) else return false
+  outcome.discount.units * 10_000 <= bill.amount.units * supplier.discount.units
+    and (outcome.discount == 0 or outcome.deferred == 0)
+}
+
 pub spec fn is_in_order(payments: [Payment]) -> Bool {
   every i in 0..payments.size {
     every j in i..payments.size { payments[i].date <= payments[j].date }
@@ -75,6 +99,10 @@ pub type Ledger {
   claim is_in_order(@payments)
   claim @outcomes.size == @books.bills.size
   claim every at, bill in @books.bills { adds_up(bill, at, @payments, @outcomes[at]) }
+  claim every at, bill in @books.bills { is_fair(@books, bill, @outcomes[at]) }
+  claim every payment in @payments {
+    payment.discount == 0 or is_earned(@books, @payments, payment)
+  }
 
   // Whatever is paid, the account can still meet every later payroll and obligation.
   claim every payment in @payments {
@@ -148,14 +176,25 @@ fn check_order(payments: [Payment]) {
 }
 
 fn settle(books: Books, payments: [Payment]) -> List<Outcome> {
+  proved require is_in_order(payments), every payment in payments { is_allowed(books, payment) }
   claim if succeeds {
     result.size == books.bills.size
       and every at, bill in books.bills { adds_up(bill, at, payments, result[at]) }
+      and every at, bill in books.bills { is_fair(books, bill, result[at]) }
+  }
+
+  claim if succeeds {
+    every payment in payments { payment.discount == 0 or is_earned(books, payments, payment) }
   }
 
   var outcomes = books.bills.map(bill => Outcome { paid: 0, discount: 0, deferred: bill.amount })
   for done, payment in payments {
     invariant every at, bill in books.bills { adds_up(bill, at, payments[..done], outcomes[at]) }
+    invariant every at, bill in books.bills { is_fair(books, bill, outcomes[at]) }
+    invariant every earlier in payments[..done] {
+      earlier.discount == 0
+        or (is_earned(books, payments[..done], earlier) and outcomes[earlier.bill].deferred == 0)
+    }
 
     bill = books.bills[payment.bill]
     before = outcomes[payment.bill]
