@@ -14,6 +14,9 @@ pub data Payment {
   is_optional: Bool = true,  // If it isn't, it may use the cushion.
 }
 
+// How many cents of its bill a payment takes care of.
+pub fn Payment.cleared(self) -> Int { (@amount + @discount).units }
+
 // What becomes of one bill by the end of the plan.
 pub data Outcome { paid: Money, discount: Money, deferred: Money }
 

@@ -6,11 +6,12 @@
 //     for week in Plan(books).weeks { … }
 
 import time { Date }
-import ./books { Books, Money, Obligation, Supplier }
+import ./books { Books, Money, Obligation }
 import ./cash { Forecast, Low }
+import ./debts { Debts }
 import ./ledger { Ledger, Payment }
 import ./planner
-import ./terms { Price, Standing, Terms }
+import ./terms { Price, Terms }
 
 // The weightiest reason why a payment can't wait another week.
 pub table Reason | text: Str {
@@ -55,7 +56,7 @@ pub fn Plan.new(books: Books) -> Plan {
   forecast = ledger.forecast_with(books, chosen.payments)
   Plan {
     ledger: chosen,
-    weeks: list_weeks(chosen, forecast),
+    weeks: List.filled_by(books.policy.weeks, week => list_week(chosen, forecast, week)),
     shortfalls: find_shortfalls(books, forecast),
     low: forecast.lowest_from(books.policy.start),
   }
@@ -69,54 +70,43 @@ pub fn Plan.cost(self) -> Money {
 }
 
 // The lists are worked out from the ledger alone, so they show what the payments really lead to.
-fn list_weeks(chosen: Ledger, forecast: Forecast) -> List<Week> {
-  books = chosen.books
-  all_terms = books.bills.map(bill => Terms(books, bill))
-  var owed = all_terms.map(terms => terms.amount), weeks = List<Week>()
-  for week in 0..books.policy.weeks {
-    date = books.policy.pay_day(week)
-    payments = chosen.payments.filter(payment => payment.date == date)
-    for payment in payments { owed[payment.bill] -= cleared_by(payment) }
-
-    var standings = List.filled(books.suppliers.size, Standing {}), deferrals = List<Deferral>()
-    for at, terms in all_terms {
-      standings[books.bills[at].supplier].change(terms, week, 0, owed[at])
-      if deferral_of(at, terms, week, owed[at]) is some(deferral) { deferrals.push(deferral) }
-    }
-
-    var stops = List<Stop>()
-    for at, supplier in books.suppliers {
-      if standings[at].is_stopped(supplier) {
-        stops.push(Stop { supplier: at, cost: supplier.stop_cost })
-      }
-    }
-
-    listed = payments.map(payment => {
-      at = payment.bill
-      supplier = books.bills[at].supplier
-      var without = copy standings[supplier]
-      without.change(all_terms[at], week, owed[at], owed[at] + cleared_by(payment))
-      averts_stop = would_stop(books.suppliers[supplier], standings[supplier], without)
-      reason = reason_for(all_terms[at], week, payment, averts_stop)
-      Listed { payment, reason, still_owed: Money.units(owed[at]) }
-    })
-
-    weeks.push(Week {
-      date,
-      payments: listed,
-      deferrals,
-      stops,
-      balance: forecast.balance_on(date),
-    })
+fn list_week(chosen: Ledger, forecast: Forecast, week: Int) -> Week {
+  debts = Debts(chosen.books, chosen.payments, week)
+  Week {
+    date: debts.date,
+    payments: list_payments(debts, chosen.payments),
+    deferrals: list_deferrals(debts),
+    stops: list_stops(debts),
+    balance: forecast.balance_on(debts.date),
   }
-
-  weeks
 }
 
-fn cleared_by(payment: Payment) -> Int { (payment.amount + payment.discount).units }
+fn list_payments(debts: Debts, payments: [Payment]) -> List<Listed> {
+  payments.filter(payment => payment.date == debts.date).map(payment => Listed {
+    payment,
+    reason: reason_for(debts, payment),
+    still_owed: Money.units(debts.owed[payment.bill]),
+  })
+}
 
-fn would_stop(supplier: Supplier, now: Standing, otherwise: Standing) -> Bool {
-  otherwise.is_stopped(supplier) and not now.is_stopped(supplier)
+fn list_deferrals(debts: Debts) -> List<Deferral> {
+  var deferrals = List<Deferral>()
+  for at, bill in debts.books.bills {
+    if deferral_of(at, Terms(debts.books, bill), debts.week, debts.owed[at]) is some(deferral) {
+      deferrals.push(deferral)
+    }
+  }
+
+  deferrals
+}
+
+fn list_stops(debts: Debts) -> List<Stop> {
+  var stops = List<Stop>()
+  for at, supplier in debts.books.suppliers {
+    if debts.has_stopped(at) { stops.push(Stop { supplier: at, cost: supplier.stop_cost }) }
+  }
+
+  stops
 }
 
 fn deferral_of(bill: Size, terms: Terms, week: Int, owed: Int) -> Deferral? {
@@ -127,10 +117,11 @@ fn deferral_of(bill: Size, terms: Terms, week: Int, owed: Int) -> Deferral? {
   Deferral { bill, amount: Money.units(owed), price, days_late, is_over_limit }
 }
 
-fn reason_for(terms: Terms, week: Int, payment: Payment, averts_stop: Bool) -> Reason {
-  if averts_stop { return :deliveries }
-  if terms.days_over_limit(week) > 0 { return :wait_limit }
-  price = terms.price(week, cleared_by(payment))
+fn reason_for(debts: Debts, payment: Payment) -> Reason {
+  if debts.would_stop_with(payment.bill, payment.cleared()) { return :deliveries }
+  terms = Terms(debts.books, debts.books.bills[payment.bill])
+  if terms.days_over_limit(debts.week) > 0 { return :wait_limit }
+  price = terms.price(debts.week, payment.cleared())
   if payment.discount > 0 { :discount } else if price.total() > 0 { :late_charges } else { :due }
 }
 

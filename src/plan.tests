@@ -1,5 +1,5 @@
 import random
-import ./books { Bill }
+import ./books { Bill, Supplier }
 import ./model
 import ./samples { books_of, day, owe, payroll, receive }
 
