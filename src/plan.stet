@@ -8,7 +8,7 @@
 import time { Date }
 import ./books { Books, Money, Obligation }
 import ./cash { Forecast, Low }
-import ./debts { Debts }
+import ./debts { Debts, owed_on }
 import ./ledger { Ledger, Payment }
 import ./planner
 import ./terms { Price, Terms }
@@ -48,6 +48,26 @@ pub type Plan {
   pub readonly shortfalls: List<Shortfall>,
   pub readonly low: Low,
 }
+  claim @weeks.size == @ledger.books.policy.weeks
+  claim every number, week in @weeks { is_week_of(@ledger, number, week) }
+
+  // Paying from the lists makes each of the ledger's payments once, and no others.
+  claim @weeks.flat_map(week => payments_in(week.payments)) == @ledger.payments
+
+pub spec fn payments_in(list: [Listed]) -> [Payment] { list.map(listed => listed.payment) }
+
+// Whether a week shows just what the ledger's payments lead to.
+pub spec fn is_week_of(chosen: Ledger, number: Int, week: Week) -> Bool {
+  owed = owed_on(chosen.books, chosen.payments, week.date)
+  time.days_between(chosen.books.policy.start, week.date) == 7 * number
+    and week.balance.units == ledger.cents_on(chosen.books, chosen.payments, week.date)
+    and lists_payments(chosen.payments, owed, week.date, week.payments)
+}
+
+pub spec fn lists_payments(payments: [Payment], owed: [Int], date: Date, list: [Listed]) -> Bool {
+  payments_in(list) == payments.filter(payment => payment.date == date)
+    and every listed in list { owed.get(listed.payment.bill) == listed.still_owed.units }
+}
 
 pub fn Plan.new(books: Books) -> Plan {
   claim identical(result.ledger.books, books)
@@ -56,7 +76,7 @@ pub fn Plan.new(books: Books) -> Plan {
   forecast = ledger.forecast_with(books, chosen.payments)
   Plan {
     ledger: chosen,
-    weeks: List.filled_by(books.policy.weeks, week => list_week(chosen, forecast, week)),
+    weeks: list_weeks(chosen, forecast),
     shortfalls: find_shortfalls(books, forecast),
     low: forecast.lowest_from(books.policy.start),
   }
@@ -69,8 +89,61 @@ pub fn Plan.cost(self) -> Money {
   })
 }
 
+spec fn projects(forecast: Forecast, chosen: Ledger) -> Bool {
+  every date: Date {
+    forecast.cents_on(date) == ledger.cents_on(chosen.books, chosen.payments, date)
+  }
+}
+
 // The lists are worked out from the ledger alone, so they show what the payments really lead to.
+fn list_weeks(chosen: Ledger, forecast: Forecast) -> List<Week> {
+  proved require projects(forecast, chosen)
+  claim result.size == chosen.books.policy.weeks
+  claim every number, week in result { is_week_of(chosen, number, week) }
+  claim result.flat_map(week => payments_in(week.payments)) == chosen.payments
+
+  var weeks = List<Week>()
+  for number in 0..chosen.books.policy.weeks {
+    invariant weeks.size == number
+    invariant every earlier, week in weeks { is_week_of(chosen, earlier, week) }
+    invariant weeks.flat_map(week => payments_in(week.payments))
+      == paid_before(chosen.books.policy.start, chosen.payments, number)
+
+    week = list_week(chosen, forecast, number)
+    proof one_week_more(chosen.books, chosen.payments, number, week.date)
+    weeks.push(week)
+  }
+
+  weeks
+}
+
+spec fn paid_before(start: Date, payments: [Payment], week: Int) -> [Payment] {
+  payments.filter(payment => time.days_between(start, payment.date) < 7 * week)
+}
+
+// No payment falls between one week's list and the next, since they're all on payment days.
+proof fn one_week_more(books: Books, payments: [Payment], week: Int, date: Date) {
+  require ledger.is_in_order(payments)
+  require every payment in payments { ledger.is_allowed(books, payment) }
+  require time.days_between(books.policy.start, date) == 7 * week
+
+  claim paid_before(books.policy.start, payments, week + 1)
+    == paid_before(books.policy.start, payments, week)
+      + payments.filter(payment => payment.date == date)
+
+  if payments.last() is some(last) {
+    earlier = payments[..payments.size - 1]
+    one_week_more(books, earlier, week, date)
+    time.epoch_day_is_monotonic(last.date, date)
+    time.epoch_day_is_monotonic(date, last.date)
+    if last.date < date { filter_none(earlier, payment => payment.date == date) }
+  }
+}
+
 fn list_week(chosen: Ledger, forecast: Forecast, week: Int) -> Week {
+  proved require projects(forecast, chosen)
+  claim is_week_of(chosen, week, result)
+
   debts = Debts(chosen.books, chosen.payments, week)
   Week {
     date: debts.date,
@@ -82,6 +155,8 @@ fn list_week(chosen: Ledger, forecast: Forecast, week: Int) -> Week {
 }
 
 fn list_payments(debts: Debts, payments: [Payment]) -> List<Listed> {
+  claim lists_payments(payments, debts.owed, debts.date, result)
+
   payments.filter(payment => payment.date == debts.date).map(payment => Listed {
     payment,
     reason: reason_for(debts, payment),
