@@ -8,10 +8,10 @@
 import time { Date }
 import ./books { Books, Money, Obligation }
 import ./cash { Forecast, Low }
-import ./debts { Debts, owed_on }
+import ./debts { Debts, is_stopped, owed_on }
 import ./ledger { Ledger, Payment }
 import ./planner
-import ./terms { Price, Terms }
+import ./terms { Price, Terms, is_charged, lost_discount }
 
 // The weightiest reason why a payment can't wait another week.
 pub table Reason | text: Str {
@@ -62,11 +62,46 @@ pub spec fn is_week_of(chosen: Ledger, number: Int, week: Week) -> Bool {
   time.days_between(chosen.books.policy.start, week.date) == 7 * number
     and week.balance.units == ledger.cents_on(chosen.books, chosen.payments, week.date)
     and lists_payments(chosen.payments, owed, week.date, week.payments)
+    and lists_deferrals(chosen.books, owed, week.date, week.deferrals)
+    and lists_stops(chosen.books, owed, week.date, week.stops)
 }
 
 pub spec fn lists_payments(payments: [Payment], owed: [Int], date: Date, list: [Listed]) -> Bool {
   payments_in(list) == payments.filter(payment => payment.date == date)
     and every listed in list { owed.get(listed.payment.bill) == listed.still_owed.units }
+}
+
+pub spec fn lists_deferrals(books: Books, owed: [Int], date: Date, list: [Deferral]) -> Bool {
+  list.map(deferral => Int(deferral.bill))
+      == range_list(0, books.bills.size).filter(at => is_deferred(books, owed, date, at))
+    and every deferral in list { is_priced(books, owed, date, deferral) }
+}
+
+// Whether a bill is still owed, though in the week from this date it's past due or loses a
+// discount.
+pub spec fn is_deferred(books: Books, owed: [Int], date: Date, at: Int) -> Bool {
+  bill = books.bills.get(at) else return false
+  supplier = books.suppliers.get(bill.supplier) else return false
+  (owed.get(at) else 0) > 0
+    and not bill.is_disputed
+    and (time.days_between(bill.due, date) + 7 > 0 or lost_discount(supplier, bill, date) > 0)
+}
+
+pub spec fn is_priced(books: Books, owed: [Int], date: Date, deferral: Deferral) -> Bool {
+  bill = books.bills.get(deferral.bill) else return false
+  supplier = books.suppliers.get(bill.supplier) else return false
+  owed.get(deferral.bill) == deferral.amount.units
+    and is_charged(supplier, bill, date, deferral.amount.units, deferral.price)
+    and deferral.days_late == max(0, time.days_between(bill.due, date) + 7)
+    and deferral.is_over_limit == (deferral.days_late > books.policy.wait_limit)
+}
+
+pub spec fn lists_stops(books: Books, owed: [Int], date: Date, list: [Stop]) -> Bool {
+  list.map(stop => Int(stop.supplier))
+      == range_list(0, books.suppliers.size).filter(at => is_stopped(books, owed, at, date))
+    and every stop in list {
+      books.suppliers.get(stop.supplier) is some(supplier) and stop.cost == supplier.stop_cost
+    }
 }
 
 pub fn Plan.new(books: Books) -> Plan {
@@ -165,31 +200,52 @@ fn list_payments(debts: Debts, payments: [Payment]) -> List<Listed> {
 }
 
 fn list_deferrals(debts: Debts) -> List<Deferral> {
+  claim lists_deferrals(debts.books, debts.owed, debts.date, result)
+
   var deferrals = List<Deferral>()
-  for at, bill in debts.books.bills {
-    if deferral_of(at, Terms(debts.books, bill), debts.week, debts.owed[at]) is some(deferral) {
-      deferrals.push(deferral)
+  for at in 0..debts.owed.size {
+    invariant deferrals.map(deferral => Int(deferral.bill))
+      == range_list(0, at).filter(each => is_deferred(debts.books, debts.owed, debts.date, each))
+    invariant every deferral in deferrals {
+      is_priced(debts.books, debts.owed, debts.date, deferral)
     }
+
+    if deferral_of(debts, at) is some(deferral) { deferrals.push(deferral) }
   }
 
   deferrals
 }
 
+fn deferral_of(debts: Debts, bill: Size) -> Deferral? {
+  claim (result is not none) == is_deferred(debts.books, debts.owed, debts.date, bill)
+  claim if result is some(deferral) {
+    deferral.bill == bill and is_priced(debts.books, debts.owed, debts.date, deferral)
+  }
+
+  terms = Terms(debts.books, debts.books.bills[bill])
+  owed = debts.owed[bill]
+  price = terms.price(debts.week, owed)
+  days_late = terms.days_late(debts.week)
+  if owed == 0 or (days_late == 0 and price.total() == 0) { return none }
+  is_over_limit = terms.days_over_limit(debts.week) > 0
+  Deferral { bill, amount: Money.units(owed), price, days_late, is_over_limit }
+}
+
 fn list_stops(debts: Debts) -> List<Stop> {
+  claim lists_stops(debts.books, debts.owed, debts.date, result)
+
   var stops = List<Stop>()
   for at, supplier in debts.books.suppliers {
+    invariant stops.map(stop => Int(stop.supplier))
+      == range_list(0, at).filter(each => is_stopped(debts.books, debts.owed, each, debts.date))
+    invariant every stop in stops {
+      stop.supplier < at and stop.cost == debts.books.suppliers[stop.supplier].stop_cost
+    }
+
     if debts.has_stopped(at) { stops.push(Stop { supplier: at, cost: supplier.stop_cost }) }
   }
 
   stops
-}
-
-fn deferral_of(bill: Size, terms: Terms, week: Int, owed: Int) -> Deferral? {
-  price = terms.price(week, owed)
-  days_late = terms.days_late(week)
-  if owed == 0 or (days_late == 0 and price.total() == 0) { return none }
-  is_over_limit = terms.days_over_limit(week) > 0
-  Deferral { bill, amount: Money.units(owed), price, days_late, is_over_limit }
 }
 
 fn reason_for(debts: Debts, payment: Payment) -> Reason {

@@ -11,6 +11,29 @@ pub data Price { lost_discount: Money = 0, late_fee: Money = 0, interest: Money 
 
 pub fn Price.total(self) -> Money { @lost_discount + @late_fee + @interest }
 
+// Whether this is what a supplier charges for leaving `owed` of a bill unpaid in the week from a
+// date.
+pub spec fn is_charged(
+  supplier: Supplier,
+  bill: OpenBill,
+  date: Date,
+  owed: Int,
+  price: Price,
+) -> Bool {
+  days_to_due = time.days_between(date, bill.due)
+  nights_late = 7 - max(0, min(days_to_due, 7))
+  interest = owed * (supplier.monthly_interest.units * nights_late)  // In 300,000ths of a cent.
+  price.lost_discount.units == lost_discount(supplier, bill, date)
+    and price.late_fee == (if 0 <= days_to_due < 7 { supplier.late_fee } else { 0 })
+    and -150_000 < price.interest.units * 300_000 - interest <= 150_000
+}
+
+// The discount, in cents, if its last day is in the week from this date.
+pub spec fn lost_discount(supplier: Supplier, bill: OpenBill, date: Date) -> Int {
+  days_left = supplier.discount_days - time.days_between(bill.issued, date)
+  if 0 <= days_left < 7 { bill.amount.units * supplier.discount.units / 10_000 } else { 0 }
+}
+
 // One bill's side of its supplier's terms.
 pub data Terms {
   amount: Int,
