@@ -145,6 +145,12 @@ pub fn Ledger.new(take books: Books, take payments: List<Payment>) -> Ledger {
   Ledger { books, payments, outcomes }
 }
 
+// The account is overdrawn on just the days when it would be with no supplier paid, and by as much.
+pub proof fn never_causes_overdraft(ledger: Ledger, date: Date) {
+  claim min(0, cents_on(ledger.books, ledger.payments, date))
+    == min(0, cash.cents_before_bills(ledger.books, date))
+}
+
 pub fn forecast_with(books: Books, payments: [Payment]) -> Forecast {
   claim every date: Date { result.cents_on(date) == cents_on(books, payments, date) }
 

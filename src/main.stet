@@ -7,7 +7,7 @@ import time { Date }
 import ./books { Amount, Balance, Books, Days, Policy, Weeks }
 import ./export { Listing }
 import ./input { Sheet }
-import ./plan { Plan }
+import ./plan { Plan, has_unmet_obligation }
 import ./report
 
 // Chooses which bills to pay each week. FOLDER holds suppliers.csv, bills.csv, receipts.csv and
@@ -57,6 +57,23 @@ fn complain(exit_code: u8, message: Str) -> u8 {
 }
 
 fn main() -> u8 {
+  // Unless the output is lost, the exit code says whether every obligation in the books can be met.
+  claim every Plan.new(planned) returned _ {
+    if io.with_stdout failed _ {
+      result == 3
+    } else if has_unmet_obligation(planned) {
+      result == 1
+    } else {
+      result == 0
+    }
+  }
+
+  claim before Plan.new(planned) {
+    last read_books returned entered and identical(planned, entered)
+  }
+
+  claim after read_books(_) returned _ { Plan.new returned _ }
+
   options = cli.read<Options>("bills-to-pay") catch e { return cli.report(e) }
   client = read_books(options) catch e {
     return match e {

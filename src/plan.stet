@@ -54,6 +54,33 @@ pub type Plan {
   // Paying from the lists makes each of the ledger's payments once, and no others.
   claim @weeks.flat_map(week => payments_in(week.payments)) == @ledger.payments
 
+  // No obligation is short without being reported, and none is short because a supplier was paid.
+  claim every due in @ledger.books.obligations {
+    ledger.cents_on(@ledger.books, @ledger.payments, due.date) >= 0
+      or @shortfalls.any(shortfall => shortfall.obligation == due)
+  }
+
+  claim every shortfall in @shortfalls { is_short(@ledger.books, shortfall) }
+
+  claim @low.date >= @ledger.books.policy.start
+    and @low.balance.units == ledger.cents_on(@ledger.books, @ledger.payments, @low.date)
+  claim every date: Date {
+    if date >= @ledger.books.policy.start {
+      @low.balance.units <= ledger.cents_on(@ledger.books, @ledger.payments, date)
+    }
+  }
+
+// Whether that much would be missing even if no supplier were paid.
+pub spec fn is_short(books: Books, shortfall: Shortfall) -> Bool {
+  books.obligations.has(shortfall.obligation)
+    and shortfall.missing > 0
+    and shortfall.missing.units == -cash.cents_before_bills(books, shortfall.obligation.date)
+}
+
+pub spec fn has_unmet_obligation(books: Books) -> Bool {
+  any due in books.obligations { cash.cents_before_bills(books, due.date) < 0 }
+}
+
 pub spec fn payments_in(list: [Listed]) -> [Payment] { list.map(listed => listed.payment) }
 
 // Whether a week shows just what the ledger's payments lead to.
@@ -106,13 +133,14 @@ pub spec fn lists_stops(books: Books, owed: [Int], date: Date, list: [Stop]) -> 
 
 pub fn Plan.new(books: Books) -> Plan {
   claim identical(result.ledger.books, books)
+  claim result.shortfalls.is_empty() == not has_unmet_obligation(books)
 
   chosen = planner.choose(books)
   forecast = ledger.forecast_with(books, chosen.payments)
   Plan {
     ledger: chosen,
     weeks: list_weeks(chosen, forecast),
-    shortfalls: find_shortfalls(books, forecast),
+    shortfalls: find_shortfalls(chosen, forecast),
     low: forecast.lowest_from(books.policy.start),
   }
 }
@@ -256,9 +284,26 @@ fn reason_for(debts: Debts, payment: Payment) -> Reason {
   if payment.discount > 0 { :discount } else if price.total() > 0 { :late_charges } else { :due }
 }
 
-fn find_shortfalls(books: Books, forecast: Forecast) -> List<Shortfall> {
+fn find_shortfalls(chosen: Ledger, forecast: Forecast) -> List<Shortfall> {
+  proved require projects(forecast, chosen)
+  claim every shortfall in result { is_short(chosen.books, shortfall) }
+  claim every due in chosen.books.obligations {
+    forecast.cents_on(due.date) >= 0 or result.any(shortfall => shortfall.obligation == due)
+  }
+
+  claim result.is_empty() == not has_unmet_obligation(chosen.books)
+
   var balances = Map<Date, Money>(), shortfalls = List<Shortfall>()
-  for obligation in books.obligations.sorted_by(each => each.date) {
+  obligations = chosen.books.obligations.sorted_by(each => each.date)
+  for done, obligation in obligations {
+    invariant every date, balance in balances { balance.units == forecast.cents_on(date) }
+    invariant every shortfall in shortfalls { is_short(chosen.books, shortfall) }
+    invariant every due in obligations[..done] {
+      cash.cents_before_bills(chosen.books, due.date) >= 0 and forecast.cents_on(due.date) >= 0
+        or shortfalls.any(shortfall => shortfall.obligation == due)
+    }
+
+    proof ledger.never_causes_overdraft(chosen, obligation.date)
     balance = balances.get_or_insert_by(obligation.date, () => forecast.balance_on(obligation.date))
     if balance < 0 { shortfalls.push(Shortfall { obligation, missing: -balance }) }
   }

@@ -2,7 +2,7 @@
 
 import unicode { Align }
 import ./books { Books, Money }
-import ./plan { Plan, Week }
+import ./plan { Plan, Shortfall, Week }
 
 pub fn text_of(plan: Plan) -> Text {
   var sections: List<Text> = [summary(plan)]
@@ -18,16 +18,11 @@ pub fn text_of(plan: Plan) -> Text {
 
 // What the plan couldn't protect, with the worst first.
 pub fn warnings(plan: Plan) -> List<Text> {
-  books = plan.ledger.books
-  var lines = List<Text>()
-  for shortfall in plan.shortfalls {
-    due = shortfall.obligation
-    kind = if due.is_payroll { "Payroll" } else { "A fixed obligation" }
-    lines.push(
-      "{kind} can't be met on {due.date} ({due.name}): cash is {money(shortfall.missing)} short."
-    )
-  }
+  claim result.size >= plan.shortfalls.size
+  claim every at, shortfall in plan.shortfalls { result[at] == shortfall_line(shortfall) }
 
+  books = plan.ledger.books
+  var lines = plan.shortfalls.map(shortfall => shortfall_line(shortfall))
   if plan.low.balance < books.policy.cushion {
     lines.push("Cash falls below the cushion, to {money(plan.low.balance)} on {plan.low.date}.")
   }
@@ -52,6 +47,12 @@ pub fn warnings(plan: Plan) -> List<Text> {
   }
 
   lines
+}
+
+fn shortfall_line(shortfall: Shortfall) -> Text {
+  due = shortfall.obligation
+  kind = if due.is_payroll { "Payroll" } else { "A fixed obligation" }
+  "{kind} can't be met on {due.date} ({due.name}): cash is {money(shortfall.missing)} short."
 }
 
 fn summary(plan: Plan) -> Text {
