@@ -11,13 +11,17 @@
 
 ## Rules that must always hold
 1. No supplier is paid with money that a coming payroll or other fixed obligation needs.
-2. No optional payment takes projected cash below the cushion, on its own day or any later one.
+2. No optional payment takes projected cash below the cushion, on its own day or any later one. A
+   payment is optional unless an essential supplier who delivers would stop without it.
 3. A disputed bill is never paid.
 4. A supplier who doesn't accept partial payments gets a whole bill at once, or nothing.
 5. For every bill, what's paid, the discount taken and what's deferred add up to it, to the cent.
 6. Cash goes first to keeping essential suppliers delivering, then to those who would wait beyond the
    limit, and then to where it avoids the most cost. A stop or an overlong wait is always reported.
 7. The price shown for a deferral is what the supplier's terms charge for it.
+8. A discount is taken only as the supplier's terms offer it.
+9. The weekly lists hold each of the plan's payments once, and no others.
+10. A payroll or other obligation that can't be met is always reported.
 
 ## Other rules
 - Payments are made once a week. A bill that's left unpaid on one payment day waits until the next, and
@@ -27,6 +31,8 @@
   for what they need later, so it should be made again each week.
 - If an obligation would overdraw the account with no supplier paid, nobody is paid on or before that
   day. The plan never drops one obligation to meet another.
+- A payment from the cushion is made in the last week that deliveries allow, and is no larger than they
+  need. One that takes a discount may be sooner, and settles its whole bill.
 - If essential suppliers can't all be kept delivering, the plan makes their stop costs least, and then
   their stopped weeks fewest.
 - If the waiting limit can't be met, each amount counts by how far past the limit it is, so the oldest

@@ -4,6 +4,7 @@
 import time { Date }
 import ./books { Books, Money, OpenBill }
 import ./cash { Forecast, Movement }
+import ./debts { Debts, owed_on, would_stop }
 import ./terms { discount_offered }
 
 pub data Payment {
@@ -28,6 +29,7 @@ pub table Breach  | message: Str {
   too_early       | "a bill is paid before it's issued"
   partial         | "a partial payment goes to a supplier who refuses them"
   not_essential   | "a supplier who isn't essential may use the cushion"
+  not_needed      | "a payment may use the cushion, though deliveries don't depend on it"
   overpaid        | "a bill is overpaid"
   wrong_discount  | "a discount is taken that wasn't earned"
   overdrawn       | "a payment leaves too little for a payroll or another obligation"
@@ -43,11 +45,9 @@ pub spec fn cents_on(books: Books, payments: [Payment], date: Date) -> Int {
 pub spec fn is_allowed(books: Books, payment: Payment) -> Bool {
   bill = books.bills.get(payment.bill) else return false
   supplier = books.suppliers.get(bill.supplier) else return false
-  day = time.days_between(books.policy.start, payment.date)
   payment.amount > 0
     and payment.discount >= 0
-    and 0 <= day < 7 * books.policy.weeks
-    and day % 7 == 0
+    and is_payment_day(books, payment.date)
     and not bill.is_disputed
     and payment.date >= bill.issued
     and (supplier.accepts_partial
@@ -79,6 +79,34 @@ pub spec fn is_fair(books: Books, bill: OpenBill, outcome: Outcome) -> Bool {
     and (outcome.discount == 0 or outcome.deferred == 0)
 }
 
+// Whether a supplier who delivers in some week of the plan would stop, but for this payment.
+pub spec fn is_needed(books: Books, payments: [Payment], payment: Payment) -> Bool {
+  any date: Date {
+    is_payment_day(books, date)
+      and is_needed_in(books, owed_on(books, payments, date), date, payment)
+  }
+}
+
+// A payment that takes a discount may be early, since there may be no cash for the bill in full.
+// Any other is needed in its own week, and to the last cent if its supplier accepts partial
+// payments.
+pub spec fn is_needed_in(books: Books, owed: [Int], date: Date, payment: Payment) -> Bool {
+  bill = books.bills.get(payment.bill) else return false
+  supplier = books.suppliers.get(bill.supplier) else return false
+  whole = payment.amount.units + payment.discount.units
+  if payment.discount > 0 {
+    date >= payment.date and would_stop(books, owed, payment.bill, whole, date)
+  } else {
+    least = if supplier.accepts_partial { 1 } else { whole }
+    date == payment.date and would_stop(books, owed, payment.bill, least, date)
+  }
+}
+
+pub spec fn is_payment_day(books: Books, date: Date) -> Bool {
+  day = time.days_between(books.policy.start, date)
+  0 <= day < 7 * books.policy.weeks and day % 7 == 0
+}
+
 pub spec fn is_in_order(payments: [Payment]) -> Bool {
   every i in 0..payments.size {
     every j in i..payments.size { payments[i].date <= payments[j].date }
@@ -106,6 +134,8 @@ pub type Ledger {
   claim every payment in @payments {
     payment.discount == 0 or is_earned(@books, @payments, payment)
   }
+
+  claim every payment in @payments { payment.is_optional or is_needed(@books, @payments, payment) }
 
   // Whatever is paid, the account can still meet every later payroll and obligation.
   claim every payment in @payments {
@@ -142,7 +172,53 @@ pub fn Ledger.new(take books: Books, take payments: List<Payment>) -> Ledger {
     if forecast.lowest_from(first.date).balance < books.policy.cushion { fail Breach.under_cushion }
   }
 
+  if not needless(books, payments).is_empty() { fail Breach.not_needed }
   Ledger { books, payments, outcomes }
+}
+
+// Finds the payments that may use the cushion, though no deliveries depend on them.
+pub fn needless(books: Books, payments: [Payment]) -> List<Payment> {
+  claim every payment in payments {
+    if is_allowed(books, payment) and not payment.is_optional {
+      result.has(payment) or is_needed(books, payments, payment)
+    }
+  }
+
+  var doubtful = payments.filter(payment => not payment.is_optional)
+  for week in 0..books.policy.weeks {
+    invariant every payment in payments {
+      if is_allowed(books, payment) and not payment.is_optional {
+        doubtful.has(payment) or is_needed(books, payments, payment)
+      }
+    }
+
+    if doubtful.is_empty() { break }
+    this_week = Debts(books, payments, week)
+    prove is_payment_day(books, this_week.date)
+    prove every payment in payments {
+      if is_needed_in(books, this_week.owed, this_week.date, payment) {
+        is_needed(books, payments, payment)
+      }
+    }
+
+    doubtful.retain(payment => not keeps_delivering(this_week, payment))
+  }
+
+  doubtful
+}
+
+fn keeps_delivering(debts: Debts, payment: Payment) -> Bool {
+  claim if is_allowed(debts.books, payment) {
+    result == is_needed_in(debts.books, debts.owed, debts.date, payment)
+  }
+
+  if payment.discount > 0 {
+    return debts.date >= payment.date and debts.would_stop_with(payment.bill, payment.cleared())
+  }
+
+  supplier = debts.books.suppliers[debts.books.bills[payment.bill].supplier]
+  least = if supplier.accepts_partial { 1 } else { payment.amount.units }
+  debts.date == payment.date and debts.would_stop_with(payment.bill, least)
 }
 
 // The account is overdrawn on just the days when it would be with no supplier paid, and by as much.

@@ -6,10 +6,18 @@ const partial = 1
 const disputed = 2
 const planned = 3
 
-// There's 1,200 to spare after the payroll, and 1,000 of that is above the cushion.
+// There's 1,200 to spare after the payroll, and 1,000 of that is above the cushion. The mill needs
+// all 1,200 in order to deliver in the first week.
 fn sample() -> Books {
   dairy = Supplier { name: "Dairy", discount: 2, discount_days: 10 }
-  mill = Supplier { ..dairy, name: "Mill", is_essential: true, accepts_partial: true }
+  mill = Supplier {
+    ..dairy,
+    name: "Mill",
+    is_essential: true,
+    accepts_partial: true,
+    credit_limit: 400,
+  }
+
   var books = books_of([dairy, mill], cash: 2000, cushion: 200)
   owe(edit books, "Dairy", 500, due: 20, issued: -3)
   owe(edit books, "Mill", 1500, due: 20, issued: -3)
@@ -44,6 +52,41 @@ test "only an essential payment may use the cushion, and none may use the payrol
   expect Ledger(sample(), [pay(partial, 1200, is_optional: false)]).payments.size == 1
   expect Ledger(sample(), [pay(partial, 1200.01, is_optional: false)]) fails :overdrawn
   expect Ledger(sample(), [pay(whole, 500, is_optional: false)]) fails :not_essential
+}
+
+// Whether the ledger lets this payment use the cushion. The bill is for 500.00, and is due on
+// day 3.
+fn may_use_cushion(terms: Supplier, payment: Payment) -> Bool {
+  var books = books_of([Supplier { ..terms, is_essential: true }], cash: 500, cushion: 500)
+  owe(edit books, terms.name, 500, due: 3, issued: 0)
+  _ = Ledger(books, [Payment { ..payment, is_optional: false }]) catch breach {
+    expect breach is :not_needed
+    return false
+  }
+
+  true
+}
+
+test "the cushion can't be used for a supplier who would deliver anyway, or would stop anyway" {
+  expect not may_use_cushion(Supplier { name: "Mill" }, pay(0, 500))
+  expect not may_use_cushion(Supplier { name: "Mill", credit_limit: 500 }, pay(0, 500))
+  expect may_use_cushion(Supplier { name: "Mill", credit_limit: 499.99 }, pay(0, 500))
+  strict = Supplier { name: "Mill", stop_after_days: 0, accepts_partial: true }
+  expect not may_use_cushion(strict, pay(0, 499.99))
+}
+
+test "the cushion gives not a cent more than deliveries need" {
+  mill = Supplier { name: "Mill", credit_limit: 300, accepts_partial: true }
+  expect may_use_cushion(mill, pay(0, 200))
+  expect not may_use_cushion(mill, pay(0, each(Money(199.99), 200.01, 500)))
+}
+
+test "the cushion is used no sooner than deliveries need, unless that takes a discount" {
+  mill = Supplier { name: "Mill", stop_after_days: 14, discount: 2, discount_days: 5 }
+  expect may_use_cushion(mill, pay(0, 500, on: 14))
+  expect not may_use_cushion(mill, pay(0, 500, on: 7))
+  expect may_use_cushion(mill, pay(0, 490, discount: 10))
+  expect not may_use_cushion(Supplier { ..mill, stop_after_days: 25 }, pay(0, 490, discount: 10))
 }
 
 test "an optional payment has to leave room for an essential one that comes later" {

@@ -2,9 +2,9 @@
 
 import ./draft { Draft }
 
-// What a bill's payments have to go on achieving when they're put off. Each includes those before
-// it.
-pub type Keep = nothing | deliveries | wait_limit | price
+// What a bill's payments have to go on achieving when they're put off. Those after `deliveries`
+// include it.
+pub type Keep = nothing | deliveries | discount | wait_limit | price
 
 // Puts a bill's payments off for as long as they still achieve what's to be kept.
 pub fn postpone(edit draft: Draft, at: Size, keep: Keep) {
@@ -25,6 +25,7 @@ fn most_owed(draft: Draft, at: Size, week: Int, keep: Keep) -> Int {
   terms = draft.items[at].terms
   owed = draft.items[at].owed[week]
   loses_discount = owed == 0 and terms.discount_in(week) > terms.discount_in(week + 1)
+  if keep is :discount and loses_discount { return owed }
   if keep is :price and (terms.days_late(week) > 0 or loses_discount) { return owed }
   if keep is :wait_limit and terms.days_over_limit(week) > 0 { return owed }
 
@@ -40,7 +41,7 @@ pub fn trim(edit draft: Draft, at: Size) {
   if draft.attempt(trial => postpone(edit trial, at, :deliveries)) { return }
 
   // There may be cash for the bill only with its discount, and then it can't wait as long.
-  _ = draft.attempt(trial => postpone(edit trial, at, :price))
+  _ = draft.attempt(trial => postpone(edit trial, at, :discount))
 }
 
 // Pays a bill as soon as there's cash for it, from this week on, but no sooner than does any good.

@@ -19,6 +19,7 @@ pub fn choose(books: Books) -> Ledger {
   spend_by_yield(edit draft)
   search.improve(edit draft)
   polish(edit draft)
+  spare_cushion(edit draft, books)
 
   Ledger(books, draft.payments()) catch breach {
     panic("the planner broke a rule: {breach.message}")
@@ -91,5 +92,20 @@ fn polish(edit draft: Draft) {
     for use in all_uses(draft) {
       if draft.attempt(trial => spend_on(edit trial, use)) { has_improved = true }
     }
+  }
+}
+
+// An essential payment may be made early, for its discount. If the remainder has since paid its
+// supplier enough in some other way, it's no longer essential, so it's given up.
+fn spare_cushion(edit draft: Draft, books: Books) {
+  while ledger.needless(books, draft.payments()).first() is some(payment) {
+    draft.begin(:essentials)
+    is_given_up = draft.attempt(trial => moves.postpone(edit trial, payment.bill, :deliveries))
+    if not is_given_up { panic("giving up a needless payment makes a better plan") }
+
+    draft.begin(:remainder)
+    meet_wait_limit(edit draft)
+    spend_by_yield(edit draft)
+    polish(edit draft)
   }
 }

@@ -52,6 +52,81 @@ test "the cushion isn't spent on a supplier who would stop anyway" {
   expect paid(choose(books)).is_empty()
 }
 
+test "a payment from the cushion is given up once a later one does its job" {
+  supplier = Supplier { ..mill(), credit_limit: 1000, discount: 10, discount_days: 3 }
+  var books = books_of([supplier], cash: 500, cushion: 200)
+  owe(edit books, "Mill", 500, due: 60, issued: 0)
+  owe(edit books, "Mill", 400, due: 14)
+  owe(edit books, "Mill", 500, due: 60, issued: 14)
+  receive(edit books, 1000, on: 7)
+
+  // The search wouldn't leave such a draft on books this small, so it's made by hand.
+  var draft = Draft(books)
+  moves.pay_down(edit draft, 0, week: 0)
+  draft.begin(:remainder)
+  expect paid(Ledger(books, draft.payments())) == ["B0 day 0: 450.00!"]
+  polish(edit draft)
+  expect Ledger(books, draft.payments()) fails :not_needed
+  spare_cushion(edit draft, books)
+  expect paid(Ledger(books, draft.payments())) == ["B1 day 14: 400.00", "B2 day 14: 450.00"]
+}
+
+test "a bill that's kept for its discount gets nothing sooner just because it's late" {
+  supplier = Supplier { ..mill(), discount: 10, discount_days: 30, accepts_partial: true }
+  var books = books_of([supplier], cash: 900, cushion: 900)
+  owe(edit books, "Mill", 1000, due: 0, issued: -20)
+  var draft = Draft(books)
+  draft.reschedule(0, [40_000, 0, 0, 0])
+  moves.trim(edit draft, 0)
+  expect paid(Ledger(books, draft.payments())) == ["B0 day 7: 900.00!"]
+}
+
+// These books were drawn at random. Their plan used to take 600.00 from the cushion on day 0.
+test "a partial payment from the cushion waits for the one that takes the discount" {
+  essential = Supplier { name: "", is_essential: true, late_fee: 15, monthly_interest: 2 }
+  suppliers = [
+    Supplier { ..essential, name: "0", credit_limit: 1000, stop_cost: 40 },
+    Supplier {
+      name: "1",
+      discount: 50,
+      discount_days: 22,
+      monthly_interest: 3,
+      credit_limit: 2300,
+      stop_after_days: 23,
+      stop_cost: 20,
+      is_essential: true,
+      accepts_partial: true,
+    },
+    Supplier { ..essential, name: "2", credit_limit: 4900, stop_after_days: 9 },
+    Supplier {
+      ..essential,
+      name: "3",
+      discount: 2,
+      discount_days: 8,
+      monthly_interest: 3,
+      stop_after_days: 12,
+    },
+  ]
+
+  var books = books_of(suppliers, cash: 3800, cushion: 2800, weeks: 6, wait_limit: 37)
+  owe(edit books, "1", 600, due: 40, issued: 34)
+  owe(edit books, "0", 1400, due: 44, issued: 38)
+  owe(edit books, "1", 1500, due: 8, issued: -18)
+  owe(edit books, "0", 1500, due: -4, issued: -13)
+  owe(edit books, "2", 1200, due: 15, issued: 1)
+  owe(edit books, "0", 1400, due: -12, issued: -18)
+  owe(edit books, "1", 200, due: 30, issued: 30)
+  owe(edit books, "2", 900, due: -15, issued: -21)
+  owe(edit books, "2", 900, due: 16, issued: 12, is_disputed: true)
+  owe(edit books, "2", 700, due: 39, issued: 26)
+  owe(edit books, "1", 1400, due: 38, issued: 33)
+  owe(edit books, "0", 1300, due: 2, issued: -24)
+  owe(edit books, "3", 700, due: 12, issued: -14)
+  owe(edit books, "1", 1400, due: 3, issued: -7)
+  payroll(edit books, 300, on: 9)
+  expect paid(choose(books)).filter(line => line.starts_with("B13 ")) == ["B13 day 14: 700.00!"]
+}
+
 test "of two essential suppliers, the one whose stop costs more is paid" {
   suppliers = [
     Supplier { ..mill(), stop_cost: 10 },
