@@ -91,6 +91,31 @@ pub fn is_stopped(books: Books, payments: [Payment], supplier: Size, week: Int) 
   terms.credit_limit is some(limit) and total > limit
 }
 
+// What one bill's supplier charges in one week. Interest is in 300,000ths of a cent, and the others
+// are in cents.
+pub data Charges { lost_discount: Int = 0, late_fee: Int = 0, interest: Int = 0 }
+
+pub fn Charges.rounded_interest(self) -> Int { (@interest + 150_000) / 300_000 }
+
+// Each night that passes with the bill unpaid may cost something.
+pub fn charges_in(books: Books, payments: [Payment], at: Size, week: Int) -> Charges {
+  bill = books.bills[at]
+  supplier = books.suppliers[bill.supplier]
+  var charges = Charges {}
+  for today in day(7 * week).through(day(7 * week + 6)) {
+    owed = owed_after(books, payments, at, today).units
+    if bill.is_disputed or owed == 0 { continue }
+    if time.days_between(bill.issued, today) == supplier.discount_days {
+      charges.lost_discount += bill.amount.units * supplier.discount.units / 10_000
+    }
+
+    if today == bill.due { charges.late_fee += supplier.late_fee.units }
+    if today >= bill.due { charges.interest += owed * supplier.monthly_interest.units }
+  }
+
+  charges
+}
+
 // Each field outweighs those after it. Amounts are in cents.
 pub data Verdict {
   essential_stop_cost: Int = 0,
@@ -119,19 +144,8 @@ pub fn judge(books: Books, payments: [Payment]) -> Verdict {
       days_over = time.days_between(bill.due, day(7 * week + 7)) - books.policy.wait_limit
       if days_over > 0 { verdict.overlong += owed * days_over }
 
-      // Each night that passes with the bill unpaid may cost something.
-      supplier = books.suppliers[bill.supplier]
-      var interest = 0
-      for today in day(7 * week).through(day(7 * week + 6)) {
-        if time.days_between(bill.issued, today) == supplier.discount_days {
-          verdict.cost += bill.amount.units * supplier.discount.units / 10_000
-        }
-
-        if today == bill.due { verdict.cost += supplier.late_fee.units }
-        if today >= bill.due { interest += owed * supplier.monthly_interest.units }
-      }
-
-      verdict.cost += (interest + 150_000) / 300_000
+      charges = charges_in(books, payments, at, week)
+      verdict.cost += charges.lost_discount + charges.late_fee + charges.rounded_interest()
     }
   }
 

@@ -110,6 +110,56 @@ test "the lists have every payment, stop, overlong wait and cost that the model 
   expect plan.cost().units == verdict.cost and overlong == verdict.overlong
 }
 
+test "each deferral has the lost discount, fee and interest that the model finds" (
+  seed: u64,
+  bills: BillCount,
+) {
+  var rng = random.new(seed)
+  books = model.random_books(edit rng, bills, step: 1, has_partial: true)
+  plan = Plan(books)
+  for number, week in plan.weeks {
+    var expected = List<Deferral>()
+    for at, bill in books.bills {
+      amount = model.owed_after(books, plan.ledger.payments, at, week.date)
+      charges = model.charges_in(books, plan.ledger.payments, at, number)
+      days_late = max(0, time.days_between(bill.due, day(7 * number + 7)))
+      if amount == 0 or bill.is_disputed or (days_late == 0 and charges.lost_discount == 0) {
+        continue
+      }
+
+      price = Price {
+        lost_discount: Money.units(charges.lost_discount),
+        late_fee: Money.units(charges.late_fee),
+        interest: Money.units(charges.rounded_interest()),
+      }
+
+      is_over_limit = days_late > books.policy.wait_limit
+      expected.push(Deferral { bill: at, amount, price, days_late, is_over_limit })
+    }
+
+    expect week.deferrals == expected
+  }
+}
+
+test "a payment is said to keep deliveries coming just when the model would stop them without it" (
+  seed: u64,
+  bills: BillCount,
+) {
+  var rng = random.new(seed)
+  books = model.random_books(edit rng, bills, step: 1, has_partial: true)
+  plan = Plan(books)
+  payments = plan.ledger.payments
+  for number, week in plan.weeks {
+    for listed in week.payments {
+      supplier = books.bills[listed.payment.bill].supplier
+      others = payments.filter(other => other != listed.payment)
+      expect (listed.reason is :deliveries)
+        == (model.is_stopped(books, others, supplier, number)
+          and not model.is_stopped(books, payments, supplier, number))
+    }
+  }
+}
+
 test "the largest amounts, rates and spans of time can be planned" {
   set_time_limit(120s)
   most = books.max_total
