@@ -1,5 +1,11 @@
 // These tests run the real main on a simulated machine.
+import random
 import server/scenarios { CommandResult, run_command, write_file }
+import ./books { Money }
+import ./ledger { Payment }
+import ./model
+import ./samples { day }
+import ./terms { Price }
 
 const suppliers: Str = embed "../example/suppliers.csv"
 const bills: Str = embed "../example/bills.csv"
@@ -76,4 +82,191 @@ test "bad input gets a message and no plan" with scenarios {
 
 fn refusal(message: Str) -> CommandResult {
   CommandResult { exit_code: 2, stderr: "bills-to-pay: {message}\n" }
+}
+
+type BillCount = Int where 0 <= it <= 6
+
+fn any_books(seed: u64, bill_count: BillCount) -> Books {
+  var rng = random.new(seed)
+  model.random_books(edit rng, bill_count, step: 1, has_partial: true)
+}
+
+// Writes the books as sheets, and runs the command on them. No name in them needs quotes.
+fn run_on(client: Books, options: Str = "") -> CommandResult {
+  supplier_rows = client.suppliers.map(each => {
+    limit = each.credit_limit.map(amount => amount.text()) else ""
+    days = each.stop_after_days.map(number => "{number}") else ""
+    "{each.name},{each.net_days},{each.discount},{each.discount_days},{each.late_fee},"
+      + "{each.monthly_interest},{limit},{days},{each.stop_cost},{each.is_essential},"
+      + "{each.accepts_partial}"
+  })
+
+  write_sheet("suppliers", suppliers, supplier_rows)
+  write_sheet("bills", bills, client.bills.map(each => {
+    name = client.suppliers[each.supplier].name
+    "{name},{each.invoice},{each.issued},{each.due},{each.amount},{each.is_disputed}"
+  }))
+
+  write_sheet(
+    "receipts",
+    receipts,
+    client.receipts.map(each => "{each.name},{each.date},{each.amount}"),
+  )
+  write_sheet("obligations", obligations, client.obligations.map(each => {
+    "{each.name},{each.date},{each.amount},{each.is_payroll}"
+  }))
+
+  Policy { start, weeks, cash, cushion, wait_limit } = client.policy
+  run_command(
+    "in --start {start} --weeks {weeks} --cash {cash} --cushion {cushion} "
+      + "--wait-limit {wait_limit} {options}"
+  )
+}
+
+fn write_sheet(name: Str, example: Str, rows: [Text]) {
+  write_file("in/{name}.csv", "{example.lines()[0]}\n{rows.join("\n")}\n")
+}
+
+// The warnings about obligations, stops and waits that the model finds.
+fn expected_warnings(client: Books, payments: [Payment]) -> List<Text> {
+  var lines = List<Text>()
+  for due in client.obligations {
+    balance = model.balances(client, [], due.date)[0]
+    if balance >= 0 { continue }
+    kind = if due.is_payroll { "Payroll" } else { "A fixed obligation" }
+    missing = (-balance).text().with_commas()
+    lines.push("{kind} can't be met on {due.date} ({due.name}): cash is {missing} short.")
+  }
+
+  weeks = List.filled_by(client.policy.weeks, week => week)
+  for at, supplier in client.suppliers {
+    stopped = weeks.filter(week => model.is_stopped(client, payments, at, week))
+    if not supplier.is_essential or stopped.is_empty() { continue }
+    length = stopped.size.with_noun("week", "weeks")
+    lines.push(
+      "{supplier.name} is essential, and won't deliver for {length}, first on {day(7 * stopped[0])}."
+    )
+  }
+
+  for at, bill in client.bills {
+    week = weeks.first_where(each => {
+      time.days_between(bill.due, day(7 * each + 7)) > client.policy.wait_limit
+    }) else continue
+
+    if bill.is_disputed or model.owed_after(client, payments, at, day(7 * week)) == 0 { continue }
+    name = client.suppliers[bill.supplier].name
+    lines.push("{name} {bill.invoice} waits beyond the limit, from the week of {day(7 * week)}.")
+  }
+
+  lines
+}
+
+test "whatever is printed, every shortfall, essential stop and overlong wait gets a warning" (
+  seed: u64,
+  bill_count: BillCount,
+) with scenarios {
+  client = any_books(seed, bill_count)
+  payments = Plan(client).ledger.payments
+  expected = expected_warnings(client, payments).sorted()
+  is_short = expected.any(line => line.contains("can't be met"))
+  is_low = model.lowest_balance(client, payments, day(0)) < client.policy.cushion
+  with_example(() => {
+    for options in ["", "--csv payments", "--csv deferrals"] {
+      run = run_on(client, options)
+      expect run.exit_code == if is_short { 1 } else { 0 }
+
+      section = run.stdout.split_text("\n\n").first_where(text => text.starts_with("Warnings\n"))
+      printed = if options == "" {
+        section?.trim_prefix("Warnings\n") else ""
+      } else {
+        run.stderr[..]
+      }
+
+      lines = printed.lines().map(line => "{line.trim().trim_prefix("warning: ")}")
+      expect lines.filter(line => not line.starts_with("Cash falls")).sorted() == expected
+      expect lines.any(line => line.starts_with("Cash falls below the cushion")) == is_low
+    }
+  })
+}
+
+// A row of a printed table, up to its last figure. A figure is written as it is in CSV.
+fn cells_of(row: Str, count: Size) -> List<Text> {
+  row.words()
+    .list()
+    .first_items(count)
+    .map(word => if word == "-" { "0.00" } else { word.replace(",", "") })
+}
+
+// The rows under a heading of a week's section, such as "Pay".
+fn rows_under(section: Str, heading: Str, count: Size) -> List<List<Text>> {
+  var rows = List<List<Text>>(), is_under = false
+  for line in section.lines()[1..] {
+    if line.trim()[0].is_letter() {  // Drawn suppliers are named by a number.
+      is_under = line.trim().starts_with(heading)
+    } else if is_under {
+      rows.push(cells_of(line, count))
+    }
+  }
+
+  rows
+}
+
+fn csv_rows(text: Str, count: Size) -> List<List<Text>> {
+  text.lines()[1..].map(line => line.split(',').list().first_items(count).map(cell => "{cell}"))
+}
+
+test "the printed lists have just the plan's payments, deferrals and stops, as text and as CSV" (
+  seed: u64,
+  bill_count: BillCount,
+) with scenarios {
+  client = any_books(seed, bill_count)
+  plan = Plan(client)
+  with_example(() => {
+    sections = run_on(client).stdout
+    var payment_rows = List<List<Text>>(), deferral_rows = List<List<Text>>()
+    for week in plan.weeks {
+      date = "{week.date}"
+      section = sections.split_text("\n\n").first_where(text => text.starts_with(date))
+        else panic("each week has a section")
+
+      payments = week.payments.map(listed => {
+        row_of(client, listed.payment.bill, [
+          listed.payment.amount,
+          listed.payment.discount,
+          listed.still_owed,
+        ])
+      })
+
+      deferrals = week.deferrals.map(deferral => {
+        Price { lost_discount, late_fee, interest } = deferral.price
+        row_of(client, deferral.bill, [
+          deferral.amount,
+          lost_discount,
+          late_fee,
+          interest,
+          lost_discount + late_fee + interest,
+        ])
+      })
+
+      stops: List<List<Text>> =
+        week.stops.map(stop => [client.suppliers[stop.supplier].name, stop.cost.text()])
+      expect rows_under(section, "Pay", 5) == payments
+      expect rows_under(section, "Defer", 7) == deferrals
+      expect rows_under(section, "No deliveries", 2) == stops
+
+      for row in payments { payment_rows.push([date] + row) }
+      for row in deferrals { deferral_rows.push([date] + row[..6] + ["0.00", row[6]]) }
+      for row in stops {
+        deferral_rows.push([date, row[0], "", "", "", "", "", row[1], row[1]])
+      }
+    }
+
+    expect csv_rows(run_on(client, "--csv payments").stdout, 6) == payment_rows
+    expect csv_rows(run_on(client, "--csv deferrals").stdout, 9) == deferral_rows
+  })
+}
+
+fn row_of(client: Books, at: Size, figures: [Money]) -> List<Text> {
+  bill = client.bills[at]
+  [client.suppliers[bill.supplier].name, bill.invoice] + figures.map(figure => figure.text())
 }

@@ -2,9 +2,9 @@
 // none of the library's rules.
 import random { Rng }
 import time
-import ./books { Amount, Balance, Books, Money, Percent, Supplier }
+import ./books { Amount, Balance, Books, Money, Obligation, Percent, Supplier }
 import ./ledger { Payment }
-import ./samples { books_of, day, owe, payroll, receive }
+import ./samples { books_of, day, owe, receive }
 
 // Makes up books that are usually short of cash. Bills are multiples of `step` cents.
 pub fn random_books(edit rng: Rng, bills: Int, step: Int, has_partial: Bool) -> Books {
@@ -38,15 +38,18 @@ pub fn random_books(edit rng: Rng, bills: Int, step: Int, has_partial: Bool) -> 
     receive(edit books, Amount.units(rng.below(150_000)), rng.below(35))
   }
 
-  for _ in 0..rng.below(3) {
-    payroll(edit books, Amount.units(rng.below(100_000)), rng.below(40))
+  for at in 0..rng.below(3) {
+    amount = Amount.units(rng.below(100_000))
+    date = day(rng.below(40))
+    books.add_obligation(Obligation { name: "Due {at}", date, amount, is_payroll: at == 0 })
   }
 
   books
 }
 
-pub fn lowest_balance(books: Books, payments: [Payment], from: time.Date) -> Money {
-  var balance: Money = books.policy.cash, balances = List<Money>()
+// The balance at the end of each day from this one on.
+pub fn balances(books: Books, payments: [Payment], from: time.Date) -> List<Money> {
+  var balance: Money = books.policy.cash, each_day = List<Money>()
   for today in day(0).through(day(40)) {
     for receipt in books.receipts {
       if receipt.date == today { balance += receipt.amount }
@@ -60,10 +63,14 @@ pub fn lowest_balance(books: Books, payments: [Payment], from: time.Date) -> Mon
       if payment.date == today { balance -= payment.amount }
     }
 
-    if today >= from { balances.push(balance) }
+    if today >= from { each_day.push(balance) }
   }
 
-  balances.min() else panic("the plan is within 40 days")
+  each_day
+}
+
+pub fn lowest_balance(books: Books, payments: [Payment], from: time.Date) -> Money {
+  balances(books, payments, from).min() else panic("the plan is within 40 days")
 }
 
 pub fn owed_after(books: Books, payments: [Payment], at: Size, today: time.Date) -> Money {
