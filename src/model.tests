@@ -4,7 +4,7 @@ import random { Rng }
 import time
 import ./books { Amount, Balance, Books, Money, Obligation, Percent, Supplier }
 import ./ledger { Payment }
-import ./samples { books_of, day, owe, receive }
+import ./samples { books_of, day, owe, payroll, receive }
 
 // Makes up books that are usually short of cash. Bills are multiples of `step` cents.
 pub fn random_books(edit rng: Rng, bills: Int, step: Int, has_partial: Bool) -> Books {
@@ -42,6 +42,47 @@ pub fn random_books(edit rng: Rng, bills: Int, step: Int, has_partial: Bool) -> 
     amount = Amount.units(rng.below(100_000))
     date = day(rng.below(40))
     books.add_obligation(Obligation { name: "Due {at}", date, amount, is_payroll: at == 0 })
+  }
+
+  books
+}
+
+// Makes up books in which every amount is a few `unit`s of cents, so that there are few ways to
+// split the bills. The first supplier accepts partial payments.
+pub fn coarse_books(edit rng: Rng, bills: Int, unit: Int) -> Books {
+  rate = if unit == 1 { 2500 } else { 100 }  // A small percentage of a few cents would be nothing.
+  var suppliers = List<Supplier>()
+  for at in 0..rng.between(1, 3) {
+    suppliers.push(Supplier {
+      name: "{at}",
+      discount: Percent.units(rate * rng.below(3)),
+      discount_days: rng.below(25),
+      late_fee: Amount.units(max(1, unit / 20) * rng.below(3)),
+      monthly_interest: Percent.units(rate * rng.below(4)),
+      credit_limit: if rng.chance(0.5) { Amount.units(unit * rng.below(7)) } else { none },
+      stop_after_days: if rng.chance(0.3) { rng.below(30) } else { none },
+      stop_cost: Amount.units(max(1, unit / 20) * rng.below(4)),
+      is_essential: rng.chance(0.35),
+      accepts_partial: at == 0 or rng.chance(0.5),
+    })
+  }
+
+  cash = Balance.units(unit * rng.below(2 * bills + 1))
+  cushion = Amount.units(unit * rng.below(3))
+  var books = books_of(suppliers, cash, cushion, rng.between(1, 3), wait_limit: rng.below(50))
+  for at in 0..bills {
+    issued = rng.between(-30, 8)
+    supplier = if at == 0 { 0 } else { rng.below(suppliers.size) }
+    amount = Amount.units(unit * rng.between(1, 4))
+    owe(edit books, "{supplier}", amount, issued + rng.below(31), issued, rng.chance(0.05))
+  }
+
+  for _ in 0..rng.below(3) {
+    receive(edit books, Amount.units(unit * rng.below(4)), rng.below(16))
+  }
+
+  if rng.chance(0.5) {
+    payroll(edit books, Amount.units(unit * rng.below(3)), rng.below(25))
   }
 
   books
@@ -98,11 +139,12 @@ pub fn is_stopped(books: Books, payments: [Payment], supplier: Size, week: Int) 
   terms.credit_limit is some(limit) and total > limit
 }
 
-// What one bill's supplier charges in one week. Interest is in 300,000ths of a cent, and the others
-// are in cents.
+pub const parts = 300_000  // Interest is exact in this many parts of a cent.
+
+// What one bill's supplier charges in one week. Interest is in parts, and the others are in cents.
 pub data Charges { lost_discount: Int = 0, late_fee: Int = 0, interest: Int = 0 }
 
-pub fn Charges.rounded_interest(self) -> Int { (@interest + 150_000) / 300_000 }
+pub fn Charges.rounded_interest(self) -> Int { (@interest + parts / 2) / parts }
 
 // Each night that passes with the bill unpaid may cost something.
 pub fn charges_in(books: Books, payments: [Payment], at: Size, week: Int) -> Charges {
@@ -123,7 +165,7 @@ pub fn charges_in(books: Books, payments: [Payment], at: Size, week: Int) -> Cha
   charges
 }
 
-// Each field outweighs those after it. Amounts are in cents.
+// Each field outweighs those after it. Amounts are in cents, and `cost` in parts of one.
 pub data Verdict {
   essential_stop_cost: Int = 0,
   essential_stops: Int = 0,
@@ -133,12 +175,13 @@ pub data Verdict {
 
 pub Verdict is Ordered
 
-pub fn judge(books: Books, payments: [Payment]) -> Verdict {
+// The lists round each week's interest, and the planner doesn't.
+pub fn judge(books: Books, payments: [Payment], rounds_interest: Bool = false) -> Verdict {
   var verdict = Verdict {}
   for week in 0..books.policy.weeks {
     for at, supplier in books.suppliers {
       if not is_stopped(books, payments, at, week) { continue }
-      verdict.cost += supplier.stop_cost.units
+      verdict.cost += supplier.stop_cost.units * parts
       if supplier.is_essential {
         verdict.essential_stops += 1
         verdict.essential_stop_cost += supplier.stop_cost.units
@@ -152,7 +195,12 @@ pub fn judge(books: Books, payments: [Payment]) -> Verdict {
       if days_over > 0 { verdict.overlong += owed * days_over }
 
       charges = charges_in(books, payments, at, week)
-      verdict.cost += charges.lost_discount + charges.late_fee + charges.rounded_interest()
+      verdict.cost += (charges.lost_discount + charges.late_fee) * parts
+      verdict.cost += if rounds_interest {
+        charges.rounded_interest() * parts
+      } else {
+        charges.interest
+      }
     }
   }
 

@@ -106,8 +106,8 @@ test "the lists have every payment, stop, overlong wait and cost that the model 
     }
   }
 
-  verdict = model.judge(books, payments)
-  expect plan.cost().units == verdict.cost and overlong == verdict.overlong
+  verdict = model.judge(books, payments, rounds_interest: true)
+  expect plan.cost().units * model.parts == verdict.cost and overlong == verdict.overlong
 }
 
 test "each deferral has the lost discount, fee and interest that the model finds" (

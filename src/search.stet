@@ -60,6 +60,14 @@ fn Search.trade(edit self, edit draft: Draft) {
   }
 
   @effort_left -= 1
+
+  // If there's no cash for all of the bill, a part of it may still be worth more than what's paid
+  // now.
+  accepts_partial = draft.accounts[draft.items[wanted].supplier].supplier.accepts_partial
+  if accepts_partial and draft.short_week() is not none {
+    moves.postpone(edit draft, wanted, :nothing)
+  }
+
   if draft.short_week() is not none { return }
 
   displaced.extend([wanted, @any_bill(), @any_bill()])

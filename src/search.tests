@@ -1,6 +1,6 @@
 import ./books { Books, Money, Supplier }
 import ./ledger { Payment }
-import ./model { Verdict, judge, lowest_balance, random_books }
+import ./model { Verdict, coarse_books, judge, lowest_balance, random_books }
 import ./planner { choose }
 import ./samples { books_of, day, owe, paid, receive }
 
@@ -11,6 +11,14 @@ test "two smaller bills are paid when together they avoid more than the best-loo
   owe(edit books, "Ink", 500, due: 0)
   owe(edit books, "Ink", 500, due: 0)
   expect paid(choose(books)) == ["B1 day 0: 500.00", "B2 day 0: 500.00"]
+}
+
+test "cash that can't settle any bill still goes where it avoids most interest" {
+  mill = Supplier { name: "Mill", late_fee: 15, monthly_interest: 1, accepts_partial: true }
+  var books = books_of([mill], cash: 300, weeks: 2)
+  owe(edit books, "Mill", 900, due: 8)
+  owe(edit books, "Mill", 1200, due: 4)
+  expect paid(choose(books)) == ["B1 day 0: 300.00"]
 }
 
 test "a credit limit is met by the bills that use least of the cushion" {
@@ -56,25 +64,50 @@ test "several discounts are taken together if only that keeps an essential suppl
   expect choose(books).outcomes.all(outcome => outcome.deferred == 0)
 }
 
-// Tries every way to pay whole bills from `at` on, without taking cash below the floor.
-fn best_possible(books: Books, floor: Money, payments: [Payment] = [], at: Size = 0) -> Verdict {
-  bill = books.bills.get(at) else return judge(books, payments)
+// Lists every way to pay what's owed on a bill, from this week on. A partial payment is a multiple
+// of `unit` cents.
+fn schedules(books: Books, at: Size, unit: Int, owed: Money, week: Int = 0) -> List<List<Payment>> {
+  bill = books.bills[at]
+  if week == books.policy.weeks or bill.is_disputed { return [[]] }
+  var found = schedules(books, at, unit, owed, week + 1)
+  date = day(7 * week)
+  if date < bill.issued { return found }
+
   supplier = books.suppliers[bill.supplier]
-  var best = best_possible(books, floor, payments, at + 1)
-  for week in 0..books.policy.weeks {
-    date = day(7 * week)
-    if bill.is_disputed or date < bill.issued { continue }
-    is_early = date <= (bill.issued.plus_days(supplier.discount_days) else panic("that's a date"))
-    discount =
-      Money.units(if is_early { bill.amount.units * supplier.discount.units / 10_000 } else { 0 })
-    more = payments + [Payment { bill: at, date, amount: bill.amount - discount, discount }]
-    if more.all(payment => lowest_balance(books, more, payment.date) >= floor) {
-      found = best_possible(books, floor, more, at + 1)
-      if found < best { best = found }
+  is_early = date <= (bill.issued.plus_days(supplier.discount_days) else panic("that's a date"))
+  discount =
+    Money.units(if is_early { bill.amount.units * supplier.discount.units / 10_000 } else { 0 })
+  found.push([Payment { bill: at, date, amount: owed - discount, discount }])
+  if not supplier.accepts_partial { return found }
+
+  for cents in unit..(owed - discount).units by unit {
+    payment = Payment { bill: at, date, amount: Money.units(cents) }
+    for rest in schedules(books, at, unit, owed - payment.amount, week + 1) {
+      found.push([payment] + rest)
     }
   }
 
-  best
+  found
+}
+
+// Tries every way to pay the bills from `at` on, without taking cash below the floor.
+fn best_possible(
+  books: Books,
+  floor: Money,
+  unit: Int,
+  payments: [Payment] = [],
+  at: Size = 0,
+) -> Verdict {
+  bill = books.bills.get(at) else return judge(books, payments)
+  var verdicts = List<Verdict>()
+  for schedule in schedules(books, at, unit, bill.amount) {
+    more = payments + schedule
+    first = more.min_by(payment => payment.date)
+    if first is some(payment) and lowest_balance(books, more, payment.date) < floor { continue }
+    verdicts.push(best_possible(books, floor, unit, more, at + 1))
+  }
+
+  verdicts.min() else panic("a bill can always be left unpaid")
 }
 
 fn essential_stops(verdict: Verdict) -> (Int, Int) {
@@ -90,11 +123,43 @@ test "on small books, trying every plan finds none that's better" {
   books = random_books(edit rng, bills: 3 + number % 4, step: 3000, has_partial: false)
   payments = choose(books).payments
   chosen = judge(books, payments)
-  expect essential_stops(chosen) == essential_stops(best_possible(books, floor: 0))
+  expect essential_stops(chosen) == essential_stops(best_possible(books, floor: 0, unit: 3000))
 
   // Unless the cushion would keep an essential supplier delivering, it's left alone.
-  above_cushion = best_possible(books, floor: books.policy.cushion)
+  above_cushion = best_possible(books, floor: books.policy.cushion, unit: 3000)
   if essential_stops(above_cushion) == essential_stops(chosen) {
     expect chosen == above_cushion and payments.all(payment => payment.is_optional)
+  }
+}
+
+// Bills of a few cents can be split in so few ways that this tries them all.
+test "with partial payments, trying every plan to the cent finds none that's better" {
+  set_time_limit(120s)
+  number = each(0..500)
+  var rng = random.new(u64(number))
+  books = coarse_books(edit rng, bills: 2 + number % 3, unit: 1)
+  payments = choose(books).payments
+  chosen = judge(books, payments)
+  expect essential_stops(chosen) == essential_stops(best_possible(books, floor: 0, unit: 1))
+
+  above_cushion = best_possible(books, floor: books.policy.cushion, unit: 1)
+  if essential_stops(above_cushion) == essential_stops(chosen) {
+    expect chosen == above_cushion and payments.all(payment => payment.is_optional)
+  }
+}
+
+// The planner may split a bill more finely than this does, so it may do better.
+test "with partial payments, no plan in round amounts is better" {
+  set_time_limit(120s)
+  number = each(0..500)
+  var rng = random.new(u64(number))
+  books = coarse_books(edit rng, bills: 2 + number % 3, unit: 30_000)
+  payments = choose(books).payments
+  chosen = judge(books, payments)
+  expect essential_stops(chosen) <= essential_stops(best_possible(books, floor: 0, unit: 30_000))
+
+  above_cushion = best_possible(books, floor: books.policy.cushion, unit: 30_000)
+  if essential_stops(above_cushion) == essential_stops(chosen) {
+    expect chosen <= above_cushion and payments.all(payment => payment.is_optional)
   }
 }
