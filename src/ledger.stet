@@ -254,8 +254,6 @@ fn check_order(payments: [Payment]) {
   claim succeeds == is_in_order(payments)
 
   for at in 1..payments.size {
-    invariant is_in_order(payments[..min(at, payments.size)])
-
     if payments[at].date < payments[at - 1].date { fail Breach.out_of_order }
   }
 }

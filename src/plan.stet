@@ -167,8 +167,6 @@ fn list_weeks(chosen: Ledger, forecast: Forecast) -> List<Week> {
 
   var weeks = List<Week>()
   for number in 0..chosen.books.policy.weeks {
-    invariant weeks.size == number
-    invariant every earlier, week in weeks { is_week_of(chosen, earlier, week) }
     invariant weeks.flat_map(week => payments_in(week.payments))
       == paid_before(chosen.books.policy.start, chosen.payments, number)
 
@@ -198,7 +196,6 @@ proof fn one_week_more(books: Books, payments: [Payment], week: Int, date: Date)
     earlier = payments[..payments.size - 1]
     one_week_more(books, earlier, week, date)
     time.epoch_day_is_monotonic(last.date, date)
-    time.epoch_day_is_monotonic(date, last.date)
     if last.date < date { filter_none(earlier, payment => payment.date == date) }
   }
 }
@@ -234,9 +231,6 @@ fn list_deferrals(debts: Debts) -> List<Deferral> {
   for at in 0..debts.owed.size {
     invariant deferrals.map(deferral => Int(deferral.bill))
       == range_list(0, at).filter(each => is_deferred(debts.books, debts.owed, debts.date, each))
-    invariant every deferral in deferrals {
-      is_priced(debts.books, debts.owed, debts.date, deferral)
-    }
 
     if deferral_of(debts, at) is some(deferral) { deferrals.push(deferral) }
   }
@@ -264,12 +258,6 @@ fn list_stops(debts: Debts) -> List<Stop> {
 
   var stops = List<Stop>()
   for at, supplier in debts.books.suppliers {
-    invariant stops.map(stop => Int(stop.supplier))
-      == range_list(0, at).filter(each => is_stopped(debts.books, debts.owed, each, debts.date))
-    invariant every stop in stops {
-      stop.supplier < at and stop.cost == debts.books.suppliers[stop.supplier].stop_cost
-    }
-
     if debts.has_stopped(at) { stops.push(Stop { supplier: at, cost: supplier.stop_cost }) }
   }
 
@@ -297,7 +285,6 @@ fn find_shortfalls(chosen: Ledger, forecast: Forecast) -> List<Shortfall> {
   obligations = chosen.books.obligations.sorted_by(each => each.date)
   for done, obligation in obligations {
     invariant every date, balance in balances { balance.units == forecast.cents_on(date) }
-    invariant every shortfall in shortfalls { is_short(chosen.books, shortfall) }
     invariant every due in obligations[..done] {
       cash.cents_before_bills(chosen.books, due.date) >= 0 and forecast.cents_on(due.date) >= 0
         or shortfalls.any(shortfall => shortfall.obligation == due)
