@@ -65,35 +65,60 @@ fn main() {
 ```
 
 That prints `2027-01-15: 980.00 takes the discount`. The planner (planner, search, moves and draft)
-only proposes payments. The ledger holds the rules, and every plan's payments pass through it.
+only proposes payments. The ledger holds the rules, and every plan's payments pass through it. The
+weekly lists are worked out from the ledger alone.
 
 ## What's proved, and what isn't
+The proofs cover calls that return. That the program doesn't panic, and that it finishes, is only
+tested.
 
 **Checked on every plan.** The program panics sooner than give a plan that fails the ledger's check.
 It's proved that for payments which pass it:
-- Projected cash is at least zero on the day of each payment and on every later day, after all of the
-  listed payrolls and obligations.
-- It's at least the cushion on those days too, unless the payment is marked as using the cushion. Only
-  a payment to an essential supplier can have that mark.
+- Projected cash is at least zero on the day of each payment and on every later day, after all of
+  the listed payrolls and obligations.
+- It's at least the cushion on those days too, unless the payment is marked as using the cushion.
+- A payment has that mark only if its supplier is essential, and would stop without it in a week
+  when it delivers. Unless the payment takes a discount, that's its own week, and a supplier who
+  accepts partial payments would stop for a cent less. This judges each payment with the others as
+  they are, so it doesn't say that no other plan would use less of the cushion.
 - No disputed bill is paid, and no bill is paid before it's issued.
 - A supplier who refuses partial payments gets only payments that settle a whole bill.
+- A discount is the supplier's percentage of the bill, rounded down. It's taken only within the
+  discount days, and only if the whole bill is settled by then.
 - For each bill, what's paid, discounted and deferred adds up to it exactly, and it isn't overpaid.
 
-The ledger also checks that each discount was earned. That check is only tested.
+**Proved,** of the library's `Books` and `Plan`:
+- The books hold each item that they accept as it was entered. A bill is held under the one supplier
+  that it names, and is due on its own date or else by that supplier's terms. Which names count as
+  the same is left to Stet's `unicode.name_key`.
+- The weekly lists hold each of the ledger's payments once, on its own day, and no others. What's
+  still owed on a bill and the day's balance are right, and so is the plan's lowest balance.
+- Each week lists just the undisputed bills that are left unpaid while they're past due or lose a
+  discount. For each, the amount, lost discount, late fee, interest, days late and mark for the
+  waiting limit follow the supplier's terms and the policy. A bill's fee and lost discount are each
+  in one week's price at most.
+- Each week lists just the suppliers who stop delivering, with their stop costs.
+- An obligation is listed as a shortfall just when the account is overdrawn at the end of its day.
+  That much would be missing even if no supplier were paid.
 
-**Proved.** The books hold each supplier, receipt and obligation as it was entered, and each bill's
-amount, issue date and dispute. A disputed bill has no price, a bill has no fee or interest before it's
-past due, and a bill's late fee and lost discount are each in one week's price at most.
+**Proved,** of the command: the list of warnings begins with a line for each shortfall. Once the
+books are read, it exits with 1 if there's a shortfall and with 0 if there's none, or with 3 if the
+output is lost.
 
-**Only tested,** mostly against a separate day-by-day model:
-- That the planner's payments pass the check, and that it uses the cushion only where an essential
-  supplier would stop.
-- The amounts of the prices, the stops and overlong waits, and that the weekly lists match the ledger.
-- Reading the CSV files, matching bills to suppliers, and printing.
-- The choice of payments. It's a search, and **doesn't promise the best plan**, so it could also report
-  a stop or an overlong wait that some other plan avoids. On 500 small books of whole bills, trying
-  every plan finds none that's better. On books of 200 to 1,000 bills, a much longer search has saved
-  up to 6% more.
+**Only tested,** mostly on random books and against a separate day-by-day model:
+- That the planner's payments pass the check, and that one is marked as using the cushion only if it
+  does.
+- The reason that's given for a payment, and the plan's total cost.
+- Reading the CSV files, and which other items the books accept or refuse.
+- Printing. The command is run on random books, and its lists and warnings are compared with the plan
+  and the model. The summary, the reasons and the table of every bill are compared only on fixed
+  books.
+- The choice of payments. It's a search, and **doesn't promise the best plan**, so it could also
+  report a stop or an overlong wait that some other plan avoids. The tests try every plan on 1,500
+  small books, and find none that's better: 500 of whole bills, 500 of a few cents that are split in
+  every way, and 500 that are split in round amounts. Where deliveries need the cushion, they
+  compare only the essential stops. A single run on 60,000 books with partial payments found a
+  cheaper plan for 2. On books of 200 to 1,000 bills, a much longer search has saved up to 6% more.
 
 The same books always get the same plan. Over 13 weeks, 200 to 2,000 bills take 2 to 4 seconds, and
 20,000 take 30 to 40.
