@@ -63,6 +63,19 @@ test "a payment gives its weightiest reason" {
     == [:deliveries, :wait_limit, :discount, :late_charges, :due]
 }
 
+test "a partial payment isn't said to avoid a fee or a lost discount that it leaves in place" {
+  mill = Supplier { name: "Mill", accepts_partial: true }
+  (supplier, reason) = each(
+    (Supplier { ..mill, late_fee: 25 }, Reason.due),
+    (Supplier { ..mill, discount: 2, discount_days: 10 }, Reason.due),
+    (Supplier { ..mill, monthly_interest: 1 }, Reason.late_charges),
+  )
+
+  var books = books_of([supplier], cash: 300, weeks: 1)
+  owe(edit books, "Mill", 1000, due: 3, issued: -8)
+  expect Plan(books).weeks[0].payments.map(listed => listed.reason) == [reason]
+}
+
 test "a payroll that can't be met is reported with what's missing" {
   var books = books_of([], cash: 100)
   payroll(edit books, 300, on: 20)
