@@ -8,7 +8,7 @@
 import time { Date }
 import ./books { Books, Money, Obligation }
 import ./cash { Forecast, Low }
-import ./debts { Debts, is_stopped, owed_on }
+import ./debts { Debts, is_stopped, owed_on, would_stop }
 import ./ledger { Ledger, Payment }
 import ./planner
 import ./terms { Price, Terms, is_charged, lost_discount }
@@ -89,6 +89,7 @@ pub spec fn is_week_of(chosen: Ledger, number: Int, week: Week) -> Bool {
   time.days_between(chosen.books.policy.start, week.date) == 7 * number
     and week.balance.units == ledger.cents_on(chosen.books, chosen.payments, week.date)
     and lists_payments(chosen.payments, owed, week.date, week.payments)
+    and gives_reasons(chosen.books, owed, week.date, week.payments)
     and lists_deferrals(chosen.books, owed, week.date, week.deferrals)
     and lists_stops(chosen.books, owed, week.date, week.stops)
 }
@@ -96,6 +97,33 @@ pub spec fn is_week_of(chosen: Ledger, number: Int, week: Week) -> Bool {
 pub spec fn lists_payments(payments: [Payment], owed: [Int], date: Date, list: [Listed]) -> Bool {
   payments_in(list) == payments.filter(payment => payment.date == date)
     and every listed in list { owed.get(listed.payment.bill) == listed.still_owed.units }
+}
+
+pub spec fn gives_reasons(books: Books, owed: [Int], date: Date, list: [Listed]) -> Bool {
+  every listed in list { achieves(books, owed, date, listed.payment, listed.reason) }
+}
+
+// Whether a payment does what its reason says.
+pub spec fn achieves(
+  books: Books,
+  owed: [Int],
+  date: Date,
+  payment: Payment,
+  reason: Reason,
+) -> Bool {
+  bill = books.bills.get(payment.bill) else return false
+  supplier = books.suppliers.get(bill.supplier) else return false
+  cleared = payment.amount.units + payment.discount.units
+  days_late = time.days_between(bill.due, date) + 7
+  avoids_interest = days_late > 0 and supplier.monthly_interest > 0
+  avoids_fee = 1 <= days_late <= 7 and supplier.late_fee > 0 and owed.get(payment.bill) == 0
+  match reason {
+    :deliveries => would_stop(books, owed, payment.bill, cleared, date)
+    :wait_limit => days_late > books.policy.wait_limit
+    :discount => payment.discount > 0
+    :late_charges => avoids_interest or avoids_fee
+    :due => true  // That the planner pays nothing early without a reason is only tested.
+  }
 }
 
 pub spec fn lists_deferrals(books: Books, owed: [Int], date: Date, list: [Deferral]) -> Bool {
@@ -215,7 +243,9 @@ fn list_week(chosen: Ledger, forecast: Forecast, week: Int) -> Week {
 }
 
 fn list_payments(debts: Debts, payments: [Payment]) -> List<Listed> {
+  proved require every payment in payments { ledger.is_allowed(debts.books, payment) }
   claim lists_payments(payments, debts.owed, debts.date, result)
+  claim gives_reasons(debts.books, debts.owed, debts.date, result)
 
   payments.filter(payment => payment.date == debts.date).map(payment => Listed {
     payment,
@@ -265,6 +295,10 @@ fn list_stops(debts: Debts) -> List<Stop> {
 }
 
 fn reason_for(debts: Debts, payment: Payment) -> Reason {
+  claim if ledger.is_allowed(debts.books, payment) {
+    achieves(debts.books, debts.owed, debts.date, payment, result)
+  }
+
   if debts.would_stop_with(payment.bill, payment.cleared()) { return :deliveries }
   terms = Terms(debts.books, debts.books.bills[payment.bill])
   if terms.days_over_limit(debts.week) > 0 { return :wait_limit }
