@@ -93,6 +93,8 @@ It's proved that for payments which pass it:
   the same is left to Stet's `unicode.name_key`.
 - The weekly lists hold each of the ledger's payments once, on its own day, and no others. What's
   still owed on a bill and the day's balance are right, and so is the plan's lowest balance.
+- A payment that's said to keep deliveries coming, take a discount or avoid late charges does so, and
+  one that "can't wait any longer" is for a bill that would be over the limit by the next payment day.
 - Each week lists just the undisputed bills that are left unpaid while they're past due or lose a
   discount. For each, the amount, lost discount, late fee, interest, days late and mark for the
   waiting limit follow the supplier's terms and the policy. A bill's fee and lost discount are each
@@ -108,7 +110,8 @@ output is lost.
 **Only tested,** mostly on random books and against a separate day-by-day model:
 - That the planner's payments pass the check, and that one is marked as using the cushion only if it
   does.
-- The reason that's given for a payment, and the plan's total cost.
+- That a payment's reason is the weightiest one, and that a bill which "is due" is. The plan's total
+  cost.
 - Reading the CSV files, and which other items the books accept or refuse.
 - Printing. The command is run on random books, and its lists and warnings are compared with the plan
   and the model. The summary, the reasons and the table of every bill are compared only on fixed

@@ -302,8 +302,12 @@ fn reason_for(debts: Debts, payment: Payment) -> Reason {
   if debts.would_stop_with(payment.bill, payment.cleared()) { return :deliveries }
   terms = Terms(debts.books, debts.books.bills[payment.bill])
   if terms.days_over_limit(debts.week) > 0 { return :wait_limit }
-  price = terms.price(debts.week, payment.cleared())
-  if payment.discount > 0 { :discount } else if price.total() > 0 { :late_charges } else { :due }
+  if payment.discount > 0 { return :discount }
+
+  // Any payment saves interest, but the fee is charged unless the bill is settled.
+  avoids_interest = terms.days_late(debts.week) > 0 and terms.monthly_interest > 0
+  avoids_fee = terms.fee(debts.week) > 0 and debts.owed[payment.bill] == 0
+  if avoids_interest or avoids_fee { :late_charges } else { :due }
 }
 
 fn find_shortfalls(chosen: Ledger, forecast: Forecast) -> List<Shortfall> {

@@ -99,7 +99,7 @@ pub fn Terms.stops_deliveries(self, week: Int) -> Bool {
 fn Terms.discount_lost(self, week: Int) -> Int { @discount_in(week) - @discount_in(week + 1) }
 
 // A bill that was past due before the plan began has had its fee already.
-fn Terms.fee(self, week: Int) -> Int {
+pub fn Terms.fee(self, week: Int) -> Int {
   if 1 <= @days_late(week) <= 7 { @late_fee } else { 0 }
 }
 
