@@ -1,6 +1,6 @@
 // These tests run the real main on a simulated machine.
 import random
-import server/scenarios { CommandResult, run_command, write_file }
+import server/scenarios { CommandResult, run_command, start_command, write_file }
 import ./books { Money }
 import ./ledger { Payment }
 import ./model
@@ -77,6 +77,16 @@ test "bad input gets a message and no plan" with scenarios {
     write_file("in/bills.csv", bills + "stone mill,M-311,2026-12-04,,2800.00,\n")
     expect run_command("in {policy} --cash 1")
       == refusal("bills.csv: this invoice is listed twice for its supplier, on line 12")
+  })
+}
+
+test "a plan that's lost in a closed pipe gets a message and exit code 3" with scenarios {
+  options = each("", "--csv payments")
+  with_example(() => {
+    command = start_command("in {policy} --cash -1000 {options}")
+    command.close_output()
+    expect command.wait_for_exit(10s) == 3
+    expect command.stderr().contains("bills-to-pay: the plan is incomplete")
   })
 }
 
