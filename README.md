@@ -23,7 +23,7 @@ plans 8 weeks with a limit of 60 days. Add `--csv payments` or `--csv deferrals`
 list, with the warnings on standard error.
 
 It exits with 1 if it printed a plan in which a payroll or another obligation can't be met, with 2 for
-bad input, and with 3 if the output was lost.
+bad input, and with 3 if standard output couldn't be written.
 
 The folder has four files, like those in [example/](example). Every column has to be there, and others
 are ignored. A column marked ? may have blank cells. Write dates as 2027-01-08, amounts as 1234.50,

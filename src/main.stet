@@ -59,7 +59,7 @@ fn complain(exit_code: u8, message: Str) -> u8 {
 fn main() -> u8 {
   // Unless the output is lost, the exit code says whether every obligation in the books can be met.
   claim every Plan.new(planned) returned _ {
-    if io.with_stdout failed _ {
+    if io.write_stdout failed _ {
       result == 3
     } else if has_unmet_obligation(planned) {
       result == 1
@@ -91,9 +91,7 @@ fn main() -> u8 {
     report.text_of(plan)
   }
 
-  io.with_stdout(add => add(output)) catch e {
-    return complain(output_lost, "the plan is incomplete: {e}")
-  }
+  io.write_stdout(output) catch e { return complain(output_lost, "the plan is incomplete: {e}") }
 
   if plan.shortfalls.is_empty() { 0 } else { cannot_meet_obligation }
 }
