@@ -52,6 +52,14 @@ test "the cushion isn't spent on a supplier who would stop anyway" {
   expect paid(choose(books)).is_empty()
 }
 
+test "an essential bill takes its discount if that leaves more of the cushion" {
+  supplier = Supplier { ..mill(), discount: 2, discount_days: 10 }
+  var books = books_of([supplier], cash: 10_000, cushion: 2000)
+  owe(edit books, "Mill", 1000, due: 0, issued: -8)
+  payroll(edit books, 7500, on: 25)
+  expect paid(choose(books)) == ["B0 day 0: 980.00!"]
+}
+
 test "a payment from the cushion is given up once a later one does its job" {
   supplier = Supplier { ..mill(), credit_limit: 1000, discount: 10, discount_days: 3 }
   var books = books_of([supplier], cash: 500, cushion: 200)
