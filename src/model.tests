@@ -88,6 +88,35 @@ pub fn coarse_books(edit rng: Rng, bills: Int, unit: Int) -> Books {
   books
 }
 
+// Makes up books with no cash, in which most discounts end some weeks before a bill has to be paid.
+// Only essential suppliers ever stop delivering.
+pub fn discount_books(edit rng: Rng, bills: Int, cushion: Amount, essential_share: F64) -> Books {
+  var suppliers = List<Supplier>()
+  for at in 0..rng.between(1, bills + 1) {
+    is_essential = rng.chance(essential_share)
+    suppliers.push(Supplier {
+      name: "{at}",
+      discount: Percent.units(100 * rng.below(4)),
+      discount_days: rng.between(7, 15),
+      late_fee: Amount.units(1500 * rng.below(3)),
+      monthly_interest: Percent.units(100 * rng.below(3)),
+      stop_after_days: if is_essential { rng.below(10) } else { none },
+      stop_cost: Amount.units(2000 * rng.below(4)),
+      is_essential,
+      accepts_partial: rng.chance(0.4),
+    })
+  }
+
+  var books = books_of(suppliers, 0, cushion, weeks: 5, wait_limit: rng.between(10, 15))
+  for _ in 0..bills {
+    issued = rng.between(-15, 7)
+    amount = Amount.units(rng.between(100, 150_000))
+    owe(edit books, "{rng.below(suppliers.size)}", amount, issued + rng.between(15, 25), issued)
+  }
+
+  books
+}
+
 // The balance at the end of each day from this one on.
 pub fn balances(books: Books, payments: [Payment], from: time.Date) -> List<Money> {
   var balance: Money = books.policy.cash, each_day = List<Money>()

@@ -1,10 +1,11 @@
 // Holds the planner to the rules in NOTES.md, on books that are made up at random.
 import random
-import ./books { Books, Money }
+import time
+import ./books { Amount, Books, Money }
 import ./ledger { Payment }
-import ./model { is_stopped, judge, lowest_balance, owed_after, random_books }
+import ./model { balances, discount_books, judge, lowest_balance, owed_after, random_books }
 import ./planner { choose }
-import ./samples { day }
+import ./samples { day, payroll, receive }
 
 type BillCount = Int where 0 <= it <= 9
 
@@ -62,5 +63,39 @@ test "no overdue bill waits while there's spare cash for it" (seed: u64, bills: 
       sooner = others + [Payment { bill: at, date: today, amount: owed }]
       expect lowest_balance(books, sooner, today) < books.policy.cushion
     }
+  }
+}
+
+// Settles a bill on the last payment day for its discount, if there is one.
+fn with_discount(books: Books, at: Size) -> Payment? {
+  bill = books.bills[at]
+  supplier = books.suppliers[bill.supplier]
+  last_day = time.days_between(day(0), bill.issued) + supplier.discount_days
+  date = day(7 * last_day.floor_div(7))
+  discount = Money.units(bill.amount.units * supplier.discount.units / 10_000)
+  if discount == 0 or date < day(0) or date < bill.issued { return none }
+  Payment { bill: at, date, amount: bill.amount - discount, discount }
+}
+
+test "a bill is paid in full only if its discount would take more of the cushion on some day" (
+  seed: u64,
+  bills: BillCount,
+) {
+  var rng = random.new(seed)
+  var books = discount_books(edit rng, bills, cushion: 2000, essential_share: 0.8)
+  receive(edit books, Amount.units(200_000 + 100_000 * bills), on: 0)
+  payroll(edit books, Amount.units(rng.below(100_000 * bills + 1)), on: rng.below(40))
+  ledger = choose(books)
+  planned = balances(books, ledger.payments, day(0))
+  for at, outcome in ledger.outcomes {
+    if outcome.deferred > 0 or outcome.discount > 0 { continue }
+    early = with_discount(books, at) else continue
+    others = ledger.payments.filter(payment => payment.bill != at)
+    var takes_more = false
+    for number, balance in balances(books, others + [early], day(0)) {
+      if balance < books.policy.cushion and balance < planned[number] { takes_more = true }
+    }
+
+    expect takes_more
   }
 }
