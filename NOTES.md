@@ -32,7 +32,10 @@
 - If an obligation would overdraw the account with no supplier paid, nobody is paid on or before that
   day. The plan never drops one obligation to meet another.
 - A payment from the cushion is made in the last week that deliveries allow, and is no larger than they
-  need. One that takes a discount may be sooner, and settles its whole bill.
+  need. One that takes a discount may be sooner, and settles its whole bill. Its reason may then be
+  "takes the discount", though deliveries depend on it in a later week.
+- Use of the cushion is measured by how far each week's lowest balance is below it, added up over the
+  weeks. The last week takes in every day after the plan.
 - If essential suppliers can't all be kept delivering, the plan makes their stop costs least, and then
   their stopped weeks fewest.
 - If the waiting limit can't be met, each amount counts by how far past the limit it is, so the oldest

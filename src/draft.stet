@@ -35,7 +35,7 @@ pub type Draft {
   pub readonly stage: Stage = :essentials,
   // Cash is already below the stage's floor on a day after any earlier week, so those can't change.
   pub readonly first_open_week: Int = 0,
-  // For each week, the lowest balance from its payment day on, less all that's paid up to that day.
+  // The lowest balance in each week. The last week takes in every day after the plan too.
   pub readonly spare: List<Int>,
   harm: Harm = Harm {},
   history: List<(Size, List<Int>)> = [],  // What to put back if an attempt is given up.
@@ -51,10 +51,7 @@ pub fn Draft.new(books: Books) -> Draft {
     policy,
     items: [],
     accounts: books.suppliers.map(supplier => { Account { supplier, bills: [], standings } }),
-    spare: List.filled_by(
-      policy.weeks,
-      week => forecast.lowest_from(policy.pay_day(week)).balance.units,
-    ),
+    spare: List.filled_by(policy.weeks, week => lowest_in(forecast, policy, week).units),
   }
 
   for at, bill in books.bills {
@@ -67,6 +64,13 @@ pub fn Draft.new(books: Books) -> Draft {
   for edit account in draft.accounts { account.bills.sort_by(at => books.bills[at].due) }
   draft.begin(:essentials)
   draft
+}
+
+fn lowest_in(forecast: Forecast, policy: Policy, week: Int) -> Money {
+  first = policy.pay_day(week)
+  if week == policy.weeks - 1 { return forecast.lowest_from(first).balance }
+  days = first.through(policy.pay_day(week + 1))[..7]
+  days.map(date => forecast.balance_on(date)).min() else panic("a week has days")
 }
 
 pub fn Draft.begin(edit self, stage: Stage) {

@@ -22,11 +22,11 @@ fn stopped_weeks(draft: Draft) -> List<Int> {
   [0, 1, 2, 3].filter(week => draft.accounts[0].is_stopped(week))
 }
 
-test "spare cash allows for the payrolls to come, and for discounts" {
+test "each week's spare cash allows for its payrolls, and for discounts" {
   var draft = sample()
-  expect draft.spare == [80_000, 80_000, 130_000, 130_000]
+  expect draft.spare == [100_000, 80_000, 130_000, 130_000]
   draft.reschedule(0, [50_000, 0, 0, 0])
-  expect draft.spare == [70_000, 21_200, 71_200, 71_200]
+  expect draft.spare == [90_000, 21_200, 71_200, 71_200]
   expect draft.payments() == [
     Payment { bill: 0, date: day(0), amount: 100, is_optional: false },
     Payment { bill: 0, date: day(7), amount: 488, discount: 12, is_optional: false },

@@ -12,7 +12,7 @@ pub fn choose(books: Books) -> Ledger {
   var draft = Draft(books)
   plan_essentials(edit draft)
   search.improve(edit draft)
-  for at in 0..draft.items.size { moves.trim(edit draft, at) }
+  polish_essentials(edit draft)
 
   draft.begin(:remainder)
   meet_wait_limit(edit draft)
@@ -38,6 +38,20 @@ fn plan_essentials(edit draft: Draft) {
   for supplier in suppliers {
     bills = copy draft.accounts[supplier].bills
     moves.keep_delivering(edit draft, supplier, bills)
+  }
+}
+
+// Leaves only the payments that deliveries depend on, and takes each discount that spares the
+// cushion.
+fn polish_essentials(edit draft: Draft) {
+  var has_improved = true
+  while has_improved {
+    for at in 0..draft.items.size { moves.trim(edit draft, at) }
+
+    has_improved = false
+    for at in 0..draft.items.size {
+      if draft.attempt(trial => { _ = moves.take_discount(edit trial, at) }) { has_improved = true }
+    }
   }
 }
 
