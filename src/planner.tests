@@ -135,6 +135,14 @@ test "a partial payment from the cushion waits for the one that takes the discou
   expect paid(choose(books)).filter(line => line.starts_with("B13 ")) == ["B13 day 14: 700.00!"]
 }
 
+test "essential suppliers all deliver if there's only cash for that with their discounts" {
+  suppliers =
+    ["Mill", "Gas"].map(name => Supplier { ..mill(), name, discount: 2, discount_days: 10 })
+  var books = books_of(suppliers, cash: 1970, cushion: 500)
+  for supplier in suppliers { owe(edit books, supplier.name, 1000, due: 0, issued: -8) }
+  expect paid(choose(books)) == ["B0 day 0: 980.00!", "B1 day 0: 980.00!"]
+}
+
 test "of two essential suppliers, the one whose stop costs more is paid" {
   suppliers = [
     Supplier { ..mill(), stop_cost: 10 },
