@@ -99,3 +99,30 @@ test "a bill is paid in full only if its discount would take more of the cushion
     expect takes_more
   }
 }
+
+type LargerBillCount = Int where 0 <= it <= 24
+
+// Adds receipts that are just enough to pay each bill before it would stop deliveries or go over
+// the waiting limit. Each comes in on the last day for that, or else for the bill's discount.
+fn fund_exactly(edit books: Books, needs_discounts: Bool) {
+  for at, bill in copy books.bills {
+    grace = books.suppliers[bill.supplier].stop_after_days else books.policy.wait_limit
+    week = (time.days_between(day(0), bill.due) + grace) / 7
+    if week >= books.policy.weeks { continue }
+
+    in_full = Payment { bill: at, date: day(7 * week), amount: bill.amount }
+    payment = if needs_discounts { with_discount(books, at) else in_full } else { in_full }
+    receive(edit books, Amount(payment.amount), on: time.days_between(day(0), payment.date))
+  }
+}
+
+test "no essential supplier stops if there's just enough cash for them all" (
+  seed: u64,
+  bills: LargerBillCount,
+  needs_discounts: Bool,
+) {
+  var rng = random.new(seed)
+  var books = discount_books(edit rng, bills, cushion: 2000, essential_share: 1.0)
+  fund_exactly(edit books, needs_discounts)
+  expect judge(books, choose(books).payments).essential_stops == 0
+}
