@@ -129,6 +129,10 @@ fn Draft.rank(self) -> [i128; 7] {
   }
 }
 
+// Compares two drafts of one stage by essential deliveries, and then by the cushion or the waiting
+// limit. Unlike their cost, those can be judged before the rest of the cash is spent.
+pub fn Draft.protects_more(self, other: Draft) -> Bool { @rank()[..3] < other.rank()[..3] }
+
 // Makes a change, and keeps it only if the plan is then affordable and better.
 pub fn Draft.attempt(edit self, change: fn(edit Draft)) -> Bool {
   before = @rank()

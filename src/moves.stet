@@ -53,7 +53,7 @@ pub fn pay_when_possible(edit draft: Draft, at: Size, from: Int = 0, may_split: 
   var owed = item.owed, affordable = item.terms.amount
   for week in reverse max(from, draft.first_open_week)..owed.size {
     if not item.terms.is_payable(week) { break }
-    affordable = min(affordable, draft.spare[week] - draft.floor() + item.paid_by(week))
+    affordable = min(affordable, cash_for(draft, at, week))
     if affordable >= item.terms.amount - item.terms.discount_in(week) {
       owed[week] = 0
     } else if splits {
@@ -76,15 +76,36 @@ pub fn pay_down(edit draft: Draft, at: Size, week: Int, most: Int = 0) {
 // Settles a bill on the last payment day for its discount, whether or not there's cash for it.
 // Returns false if there's no such day.
 pub fn take_discount(edit draft: Draft, at: Size) -> Bool {
-  terms = draft.items[at].terms
-  for week in reverse draft.first_open_week..draft.policy.weeks {
-    if terms.is_payable(week) and terms.discount_in(week) > 0 {
-      pay_down(edit draft, at, week)
-      return true
-    }
+  week = discount_week(draft, at) else return false
+  pay_down(edit draft, at, week)
+  true
+}
+
+// If a bill is settled too late for its discount, and there's cash in the weeks between, settles it
+// in time. That leaves more for every later week.
+pub fn settle_early(edit draft: Draft, at: Size) {
+  item = draft.items[at]
+  settled = item.owed.find(0) else return
+  early = discount_week(draft, at) else return
+  for week in early..settled {
+    if cash_for(draft, at, week) < item.terms.amount - item.terms.discount { return }
   }
 
-  false
+  pay_down(edit draft, at, early)
+}
+
+fn discount_week(draft: Draft, at: Size) -> Int? {
+  terms = draft.items[at].terms
+  for week in reverse draft.first_open_week..draft.policy.weeks {
+    if terms.is_payable(week) and terms.discount_in(week) > 0 { return week }
+  }
+
+  none
+}
+
+// The most that could have gone to a bill by this week, without leaving that week short.
+fn cash_for(draft: Draft, at: Size, week: Int) -> Int {
+  draft.spare[week] - draft.floor() + draft.items[at].paid_by(week)
 }
 
 // Pays what a supplier needs in order to deliver this week, whether or not there's cash for it.

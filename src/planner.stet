@@ -35,9 +35,28 @@ fn plan_essentials(edit draft: Draft) {
   }
 
   suppliers.sort_by(at => -draft.accounts[at].supplier.stop_cost)
+  var discounted = draft
+  deliver_with_discounts(edit discounted, suppliers)
   for supplier in suppliers {
     bills = copy draft.accounts[supplier].bills
     moves.keep_delivering(edit draft, supplier, bills)
+  }
+
+  if discounted.protects_more(draft) { draft = discounted }
+}
+
+// Cash may go round only with many discounts, though no one of them helps by itself. This goes a
+// week at a time, so that a discount never takes cash that an earlier week needs.
+fn deliver_with_discounts(edit draft: Draft, suppliers: [Size]) {
+  for week in draft.first_open_week..draft.policy.weeks {
+    for supplier in suppliers {
+      if not draft.accounts[supplier].is_stopped(week) { continue }
+      bills = copy draft.accounts[supplier].bills
+      _ = draft.attempt(trial => {
+        moves.restore_deliveries(edit trial, supplier, week, bills)
+        for at in bills { moves.settle_early(edit trial, at) }
+      })
+    }
   }
 }
 
