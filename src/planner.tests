@@ -206,6 +206,14 @@ test "a supplier who charges nothing is still paid within the limit, ahead of on
   expect paid(choose(books)) == ["B1 day 0: 500.00", "B0 day 7: 500.00"]
 }
 
+test "nobody waits beyond the limit if there's only cash for that with the discounts" {
+  kind = Supplier { name: "Kind", discount: 2, discount_days: 10 }
+  var books = books_of([kind, Supplier { name: "Gas", late_fee: 90 }], cash: 11_760, wait_limit: 14)
+  for _ in 0..12 { owe(edit books, "Kind", 1000, due: 7, issued: -8) }
+  for _ in 0..9 { owe(edit books, "Gas", 80, due: 20) }
+  expect choose(books).outcomes[..12].all(outcome => outcome.deferred == 0)
+}
+
 test "if the limit can't be met, the longest wait ends first, and the cushion is kept" {
   suppliers = [Supplier { name: "Kind" }, Supplier { name: "Gas", monthly_interest: 5 }]
   var books = books_of(suppliers, cash: 1000, cushion: 500, wait_limit: 10)
