@@ -126,3 +126,16 @@ test "no essential supplier stops if there's just enough cash for them all" (
   fund_exactly(edit books, needs_discounts)
   expect judge(books, choose(books).payments).essential_stops == 0
 }
+
+test "nobody waits beyond the limit if there's just enough cash above the cushion" (
+  seed: u64,
+  bills: LargerBillCount,
+  needs_discounts: Bool,
+) {
+  var rng = random.new(seed)
+  var books = discount_books(edit rng, bills, cushion: 2000, essential_share: 0.3)
+  receive(edit books, books.policy.cushion, on: 0)
+  fund_exactly(edit books, needs_discounts)
+  verdict = judge(books, choose(books).payments)
+  expect verdict.essential_stops == 0 and verdict.overlong == 0
+}
