@@ -103,8 +103,11 @@ pub fn Account.has_stop(self) -> Bool { @standings.any(standing => standing.is_s
 // The cash that has gone to this bill by the end of a week's payment day.
 pub fn Item.paid_by(self, week: Int) -> Int {
   if @owed[week] > 0 { return @terms.amount - @owed[week] }
-  @terms.amount - @terms.discount_in(@owed.partition_point(cents => cents > 0))
+  @terms.amount - @terms.discount_in(@settled_week())
 }
+
+// If the plan doesn't settle this bill, that's the week after its last.
+pub fn Item.settled_week(self) -> Int { @owed.partition_point(cents => cents > 0) }
 
 // Ranks the plan, and the lower is the better. Each entry outweighs all of those after it.
 fn Draft.rank(self) -> [i128; 7] {

@@ -85,7 +85,8 @@ pub fn take_discount(edit draft: Draft, at: Size) -> Bool {
 // in time. That leaves more for every later week.
 pub fn settle_early(edit draft: Draft, at: Size) {
   item = draft.items[at]
-  settled = item.owed.find(0) else return
+  settled = item.settled_week()
+  if settled == draft.policy.weeks { return }
   early = discount_week(draft, at) else return
   for week in early..settled {
     if cash_for(draft, at, week) < item.terms.amount - item.terms.discount { return }

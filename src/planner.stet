@@ -74,18 +74,40 @@ fn polish_essentials(edit draft: Draft) {
   }
 }
 
-// Sets cash aside for each bill on the last payment day within the limit, oldest first. That ties
-// up the least cash that could meet every limit.
+// Sets cash aside for each bill on the last payment day within the limit, oldest first. That leaves
+// the most for other uses, so bills are paid sooner only if their discounts shorten the waits.
 fn meet_wait_limit(edit draft: Draft) {
-  oldest_first =
-    List.filled_by(draft.items.size, at => Size(at)).sorted_by(at => draft.items[at].terms.due)
-  for at in oldest_first {
-    for week in 0..draft.policy.weeks {
-      if draft.items[at].terms.days_over_limit(week) == 0 { continue }
-      _ = draft.attempt(trial => moves.pay_when_possible(edit trial, at, from: week))
-      break
+  bills = List.filled_by(draft.items.size, at => Size(at))
+
+  // Each discount on a bill that's already settled makes room for those that are settled later.
+  var discounted = draft
+  for at in bills.sorted_by(at => draft.items[at].settled_week()) {
+    moves.settle_early(edit discounted, at)
+  }
+
+  for at in bills.sorted_by(at => draft.items[at].terms.due) {
+    week = limit_week(draft, at) else continue
+    _ = draft.attempt(trial => moves.pay_when_possible(edit trial, at, from: week))
+    _ = discounted.attempt(trial => {
+      moves.pay_down(edit trial, at, week)
+      moves.settle_early(edit trial, at)
+    })
+
+    if discounted.items[at].owed[week] > 0 {
+      _ = discounted.attempt(trial => moves.pay_when_possible(edit trial, at, from: week))
     }
   }
+
+  if discounted.protects_more(draft) { draft = discounted }
+}
+
+// The first open week in which an unpaid bill is over the waiting limit.
+fn limit_week(draft: Draft, at: Size) -> Int? {
+  for week in draft.first_open_week..draft.policy.weeks {
+    if draft.items[at].terms.days_over_limit(week) > 0 { return week }
+  }
+
+  none
 }
 
 // Something that spare cash could go to.
