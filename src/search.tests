@@ -1,8 +1,10 @@
-import ./books { Books, Money, Supplier }
+import ./books { Amount, Books, Money, Supplier }
 import ./ledger { Payment }
-import ./model { Verdict, coarse_books, judge, lowest_balance, random_books }
+import ./model {
+  Verdict, balances, coarse_books, discount_books, judge, lowest_balance, random_books,
+}
 import ./planner { choose }
-import ./samples { books_of, day, owe, paid, receive }
+import ./samples { books_of, day, owe, paid, payroll, receive }
 
 test "two smaller bills are paid when together they avoid more than the best-looking one" {
   suppliers = [Supplier { name: "Gas", late_fee: 70 }, Supplier { name: "Ink", late_fee: 50 }]
@@ -91,23 +93,28 @@ fn schedules(books: Books, at: Size, unit: Int, owed: Money, week: Int = 0) -> L
 }
 
 // Tries every way to pay the bills from `at` on, without taking cash below the floor.
-fn best_possible(
+fn lowest_score<Score: Ordered + Copy + Owned>(
   books: Books,
   floor: Money,
   unit: Int,
+  score: fn([Payment]) -> Score,
   payments: [Payment] = [],
   at: Size = 0,
-) -> Verdict {
-  bill = books.bills.get(at) else return judge(books, payments)
-  var verdicts = List<Verdict>()
+) -> Score {
+  bill = books.bills.get(at) else return score(payments)
+  var scores = List<Score>()
   for schedule in schedules(books, at, unit, bill.amount) {
     more = payments + schedule
     first = more.min_by(payment => payment.date)
     if first is some(payment) and lowest_balance(books, more, payment.date) < floor { continue }
-    verdicts.push(best_possible(books, floor, unit, more, at + 1))
+    scores.push(lowest_score(books, floor, unit, score, more, at + 1))
   }
 
-  verdicts.min() else panic("a bill can always be left unpaid")
+  scores.min() else panic("a bill can always be left unpaid")
+}
+
+fn best_possible(books: Books, floor: Money, unit: Int) -> Verdict {
+  lowest_score(books, floor, unit, payments => judge(books, payments))
 }
 
 fn essential_stops(verdict: Verdict) -> (Int, Int) {
@@ -162,4 +169,33 @@ test "with partial payments, no plan in round amounts is better" {
   if essential_stops(above_cushion) == essential_stops(chosen) {
     expect chosen <= above_cushion and payments.all(payment => payment.is_optional)
   }
+}
+
+// How far each week's lowest balance is below the cushion, added up over the weeks.
+fn cushion_used(books: Books, payments: [Payment]) -> Money {
+  days = balances(books, payments, day(0))
+  var used: Money = 0
+  for week in 0..books.policy.weeks {
+    end = if week == books.policy.weeks - 1 { days.size } else { 7 * week + 7 }
+    lowest = days[7 * week..end].min() else panic("a week has days")
+    if lowest < books.policy.cushion { used += books.policy.cushion - lowest }
+  }
+
+  used
+}
+
+fn stops_and_cushion(books: Books, payments: [Payment]) -> ((Int, Int), Money) {
+  (essential_stops(judge(books, payments)), cushion_used(books, payments))
+}
+
+test "on small books, no plan of whole bills keeps the deliveries with less of the cushion" {
+  set_time_limit(120s)
+  number = each(0..300)
+  var rng = random.new(u64(number))
+  var books = discount_books(edit rng, bills: 2 + number % 2, cushion: 2000, essential_share: 0.9)
+  receive(edit books, Amount.units(rng.between(100_000, 450_000)), on: 0)
+  receive(edit books, Amount.units(rng.below(100_000)), on: rng.below(35))
+  payroll(edit books, Amount.units(rng.below(150_000)), on: rng.below(40))
+  expect stops_and_cushion(books, choose(books).payments)
+    <= lowest_score(books, 0, unit: 150_000, score: payments => stops_and_cushion(books, payments))
 }
