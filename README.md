@@ -43,12 +43,12 @@ payment day, since only those that are listed are protected.
 
 ## The library
 
-Fill in a `Books` (src/books.stet), and make a `Plan` of it (src/plan.stet). From a file in src/:
+Add it to a Stet project with `stet add THIS_FOLDER local/bills_to_pay`. Then fill in a `Books`
+(src/books.stet), and make a `Plan` of it (src/plan.stet):
 
 ```stet
+import local/bills_to_pay { Bill, Books, Plan, Policy, Supplier }
 import time { Date }
-import ./books { Bill, Books, Policy, Supplier }
-import ./plan { Plan }
 
 fn main() {
   start = Date.of(2027, 1, 8) else panic("that's a date")

@@ -95,7 +95,7 @@ pub type Books {
 
 pub spec fn is_same_name(a: Str, b: Str) -> Bool { unicode.name_key(a) == unicode.name_key(b) }
 
-pub fn Books.new(policy: Policy) -> Books {
+pub fn Books.new(policy: Policy) -> Books fails Problem {
   claim if succeeds {
     result.policy == policy
       and result.suppliers.is_empty()
@@ -108,7 +108,7 @@ pub fn Books.new(policy: Policy) -> Books {
   Books { policy }
 }
 
-pub fn Books.add_supplier(edit self, take supplier: Supplier) {
+pub fn Books.add_supplier(edit self, take supplier: Supplier) fails Problem {
   claim @suppliers == if succeeds { old @suppliers + [old supplier] } else { old @suppliers }
   claim @policy == old @policy and @bills == old @bills
   claim @receipts == old @receipts and @obligations == old @obligations
@@ -122,7 +122,7 @@ pub fn Books.add_supplier(edit self, take supplier: Supplier) {
   @suppliers.push(supplier)
 }
 
-pub fn Books.add_bill(edit self, bill: Bill) {
+pub fn Books.add_bill(edit self, bill: Bill) fails Problem {
   claim if succeeds {
     @bills.last() is some(added)
       and @bills == old @bills + [added]
@@ -181,7 +181,7 @@ pub fn Books.add_bill(edit self, bill: Bill) {
 
 // A receipt or an obligation from before the start is refused, since there's no telling whether
 // the opening cash includes it.
-pub fn Books.add_receipt(edit self, take receipt: Receipt) {
+pub fn Books.add_receipt(edit self, take receipt: Receipt) fails Problem {
   claim @receipts == if succeeds { old @receipts + [old receipt] } else { old @receipts }
   claim @policy == old @policy and @suppliers == old @suppliers
   claim @bills == old @bills and @obligations == old @obligations
@@ -191,7 +191,7 @@ pub fn Books.add_receipt(edit self, take receipt: Receipt) {
   @receipts.push(receipt)
 }
 
-pub fn Books.add_obligation(edit self, take obligation: Obligation) {
+pub fn Books.add_obligation(edit self, take obligation: Obligation) fails Problem {
   claim @obligations
     == if succeeds { old @obligations + [old obligation] } else { old @obligations }
   claim @policy == old @policy and @suppliers == old @suppliers

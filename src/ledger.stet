@@ -153,7 +153,7 @@ pub type Ledger {
   }
 
 // Fails with the first rule that the payments break.
-pub fn Ledger.new(take books: Books, take payments: List<Payment>) -> Ledger {
+pub fn Ledger.new(take books: Books, take payments: List<Payment>) -> Ledger fails Breach {
   claim if succeeds {
     identical(result.books, old books) and result.payments == old payments
   }

@@ -1,0 +1,43 @@
+// Chooses which bills a cash-short business pays each week. Fill in a Books, and make a Plan of it.
+
+pub module
+
+import ./src/books
+import ./src/cash
+import ./src/ledger
+import ./src/plan
+import ./src/terms
+
+// What the bookkeeper supplies.
+pub type Books = books.Books
+pub type Policy = books.Policy
+pub type Supplier = books.Supplier
+pub type Bill = books.Bill
+pub type OpenBill = books.OpenBill
+pub type Receipt = books.Receipt
+pub type Obligation = books.Obligation
+pub type Problem = books.Problem
+
+// What she gets back.
+pub type Plan = plan.Plan
+pub type Week = plan.Week
+pub type Listed = plan.Listed
+pub type Reason = plan.Reason
+pub type Deferral = plan.Deferral
+pub type Price = terms.Price
+pub type Stop = plan.Stop
+pub type Shortfall = plan.Shortfall
+pub type Low = cash.Low
+pub type Ledger = ledger.Ledger
+pub type Payment = ledger.Payment
+pub type Outcome = ledger.Outcome
+pub type Breach = ledger.Breach
+
+// The units of both.
+pub type Money = books.Money
+pub type Amount = books.Amount
+pub type Balance = books.Balance
+pub type Hundredths = books.Hundredths
+pub type Percent = books.Percent
+pub type Days = books.Days
+pub type Weeks = books.Weeks
