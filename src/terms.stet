@@ -149,10 +149,17 @@ pub fn Standing.is_stopped(self, supplier: Supplier) -> Bool {
 }
 
 // However long a bill waits, its fee is in the price of one week at most, and so is its discount.
-pub proof fn charged_once(terms: Terms, first: Int, second: Int, owed: Int, still_owed: Int) {
-  require first < second
+pub proof fn charged_once(
+  supplier: Supplier,
+  bill: OpenBill,
+  dates: (Date, Date),
+  owed: (Int, Int),
+  prices: (Price, Price),
+) {
+  require time.days_between(dates.0, dates.1) >= 7
+  require is_charged(supplier, bill, dates.0, owed.0, prices.0)
+  require is_charged(supplier, bill, dates.1, owed.1, prices.1)
 
-  claim terms.price(first, owed).late_fee == 0 or terms.price(second, still_owed).late_fee == 0
-  claim terms.price(first, owed).lost_discount == 0
-    or terms.price(second, still_owed).lost_discount == 0
+  claim prices.0.late_fee == 0 or prices.1.late_fee == 0
+  claim prices.0.lost_discount == 0 or prices.1.lost_discount == 0
 }
