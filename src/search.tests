@@ -200,9 +200,11 @@ test "on small books, no plan of whole bills keeps the deliveries with less of t
     <= lowest_score(books, 0, unit: 150_000, score: payments => stops_and_cushion(books, payments))
 }
 
+// This relies on the limit that every test has on its steps.
 test "ten years of a supplier who can never be paid enough don't take long to plan" {
-  mill = Supplier { name: "Mill", is_essential: true, stop_after_days: 10 }
-  var books = books_of([mill], cash: 100, weeks: 520)
-  for _ in 0..4 { owe(edit books, "Mill", 100, due: -30) }
+  mill = Supplier { name: "Mill", is_essential: each(true, false) }
+  supplier = each(Supplier { ..mill, stop_after_days: 10 }, Supplier { ..mill, credit_limit: 0 })
+  var books = books_of([supplier], cash: 100, weeks: 520)
+  for _ in 0..2 { owe(edit books, "Mill", 100, due: -30) }
   expect choose(books).payments.size == 1
 }
