@@ -67,8 +67,9 @@ pub fn pay_when_possible(edit draft: Draft, at: Size, from: Int = 0, may_split: 
 
 // Pays a bill down to `most` by this week, whether or not there's cash for it.
 pub fn pay_down(edit draft: Draft, at: Size, week: Int, most: Int = 0) {
-  if not draft.items[at].terms.is_payable(week) { return }
-  var owed = draft.items[at].owed
+  item = draft.items[at]
+  if item.owed[week] <= most or not item.terms.is_payable(week) { return }
+  var owed = item.owed
   for edit cents in owed[week..] { cents = min(cents, most) }
   draft.reschedule(at, owed)
 }

@@ -14,6 +14,10 @@ const seed = 1
 // that takes a few seconds. Every bill gets a fair share however many there are.
 fn effort_for(bills: Size) -> Int { max(3000 * bills, min(100 * bills * bills, 4_000_000)) }
 
+// Restoring deliveries goes through a supplier's bills again for each week, so in a long plan it
+// counts for more. Otherwise time would grow with the square of the weeks.
+const weeks_per_effort = 13
+
 const max_picks = 60  // How many bills a trade looks at for the cash that it needs.
 
 type Search {
@@ -126,7 +130,7 @@ fn Search.refill(edit self, edit draft: Draft, bills: [Size]) {
 
 fn Search.shuffled_bills(edit self, draft: Draft, supplier: Size) -> List<Size> {
   var bills = copy draft.accounts[supplier].bills
-  @effort_left -= bills.size
+  @effort_left -= bills.size * draft.policy.weeks.ceil_div(weeks_per_effort)
   @rng.shuffle(edit bills)
   bills
 }
