@@ -8,6 +8,19 @@
 - **Are late fees and interest paid out of the plan's cash?** Taken as no, since paid and deferred
   amounts have to equal the bills exactly. They're the price of a deferral, and become a bill of
   their own when the supplier charges them.
+- **Does the waiting limit outrank cost, however large?** Taken as yes. On one book of 200 bills, the
+  plan costs 5,000 more so that one bill of under 1,000 stays within the limit. The alternative is a
+  price for each day beyond it.
+- **If the limit can't be met for everyone, who waits?** Taken to be the newer debts. So 50,000 that's
+  already beyond it takes every spare cent in partial payments, while a bill for 20 goes beyond it
+  too. The alternative is to keep as many suppliers as possible within it.
+- **Should cash be kept for what essential suppliers need after the plan's last week?** Taken as no,
+  since the receipts that would pay them may not be listed. So a one-week plan can spend on an
+  ordinary bill what next week's deliveries need. The alternative is to protect those bills as
+  payrolls are, and pay others less.
+- **Is a good plan enough?** Taken as yes. README.md says what the search can miss. The alternative is
+  a longer or an exact search, which could take minutes or far more.
+- **Should a partial payment have a least size?** Taken as no, so a plan may list one of 0.01.
 
 ## Rules that must always hold
 1. No supplier is paid with money that a coming payroll or other fixed obligation needs.
@@ -48,7 +61,9 @@
 - A disputed bill uses up credit and counts as deferred, but it's never late and never stops deliveries
   by its age.
 - A bill that's issued in the future uses up credit from its own week, and can't be paid before its date.
-- A partial payment has no least size.
+  If it loses its discount or falls due before the next payment day, that's priced as a deferral.
+- Only an essential supplier's stop gets a warning. Others are in the weekly lists and in
+  `--csv deferrals`, so `--csv payments` doesn't show them.
 - Names and invoice numbers are compared without regard to case. A repeated supplier, or a repeated
   invoice for one supplier, is refused.
 - A negative amount, such as a credit note, is refused, though the opening cash may be negative. So is

@@ -116,12 +116,20 @@ output is lost.
 - Printing. The command is run on random books, and its lists and warnings are compared with the plan
   and the model. The summary, the reasons and the table of every bill are compared only on fixed
   books.
-- The choice of payments. It's a search, and **doesn't promise the best plan**, so it could also
-  report a stop or an overlong wait that some other plan avoids. The tests try every plan on 1,500
-  small books, and find none that's better: 500 of whole bills, 500 of a few cents that are split in
-  every way, and 500 that are split in round amounts. Where deliveries need the cushion, they
-  compare only the essential stops. A single run on 60,000 books with partial payments found a
-  cheaper plan for 2. On books of 200 to 1,000 bills, a much longer search has saved up to 6% more.
+- The choice of payments. It's a search, and **doesn't promise the best plan**.
+  - The tests try every plan on 1,500 small books, and find none that's better: 500 of whole bills,
+    500 of a few cents that are split in every way, and 500 that are split in round amounts. Where
+    deliveries need the cushion, they compare only the essential stops. On 300 more, no plan of whole
+    bills uses less of the cushion.
+  - On books of up to 24 bills with no credit limits, deliveries and the waiting limit are kept when
+    there's just cash enough for that with no discounts, or with all of them.
+  - It can report a stop or an overlong wait that some other plan avoids, or use the cushion where
+    that plan doesn't. When cash fitted one particular choice of discounts to the cent, a single run
+    saw such a stop or wait in up to 4 of 10 books. With 0.5% more cash, that was under 1 in 100.
+  - A single run on 60,000 small books with partial payments found a cheaper plan for 2. On books of
+    200 to 1,000 bills, a much longer search has saved up to 6% more. Where cash barely meets the
+    waiting limit, a plan has cost half as much again as another that met it.
 
 The same books always get the same plan. Over 13 weeks, 200 to 2,000 bills take 2 to 4 seconds, and
-20,000 take 30 to 40.
+20,000 take 30 to 40. Time grows with the weeks too: 200 bills have taken 13 seconds for 52 weeks,
+and 90 for 520.
