@@ -95,6 +95,7 @@ It's proved that for payments which pass it:
   still owed on a bill and the day's balance are right, and so is the plan's lowest balance.
 - A payment that's said to keep deliveries coming, take a discount or avoid late charges does so, and
   one that "can't wait any longer" is for a bill that would be over the limit by the next payment day.
+  The interest that's avoided may be less than a cent.
 - Each week lists just the undisputed bills that are left unpaid while they're past due or lose a
   discount. For each, the amount, lost discount, late fee, interest, days late and mark for the
   waiting limit follow the supplier's terms and the policy. A bill's fee and lost discount are each
