@@ -47,7 +47,18 @@ pub data Bill {
   is_disputed: Bool = false,
 }
 
-pub data Receipt { name: Text, date: Date, amount: Amount }
+pub data Receipt {
+  name: Text,
+  date: Date,
+  amount: Amount,
+  latest: Date? = none,      // The last day that it may come. If it's none, that's its date.
+  at_least: Amount? = none,  // The least that will come. If it's none, that's its amount.
+}
+
+pub fn Receipt.worst_date(self) -> Date { @latest else @date }
+pub fn Receipt.worst_amount(self) -> Amount { @at_least else @amount }
+pub fn Receipt.is_doubtful(self) -> Bool { @worst_date() != @date or @worst_amount() != @amount }
+
 pub data Obligation { name: Text, date: Date, amount: Amount, is_payroll: Bool = false }
 
 // A bill as the books hold it, with its due date and its supplier's position in the list.
@@ -70,6 +81,8 @@ pub table Problem  | message: Str {
   before_start     | "this is dated before the start: count it in the cash, or give it a new date"
   date_too_late    | "that runs past the year 9999"
   total_too_large  | "the amounts add up to more than {max_total}"
+  latest_too_early | "this receipt's latest is before its date"
+  least_too_large  | "this receipt's at_least is above its amount"
 }
 
 pub type Books {
@@ -83,6 +96,7 @@ pub type Books {
   total: Amount = 0,
 }
   claim every bill in @bills { bill.supplier < @suppliers.size and bill.issued <= bill.due }
+  claim every receipt in @receipts { is_sound(@policy, receipt) }
 
   // The index finds every supplier by its name, so no two suppliers have the same one.
   claim every name, at in @supplier_by_name {
@@ -92,6 +106,12 @@ pub type Books {
   claim every at, supplier in @suppliers {
     @supplier_by_name.get(unicode.name_key(supplier.name)) == at
   }
+
+// A receipt isn't from before the plan, and its worst is no better than what's expected.
+pub spec fn is_sound(policy: Policy, receipt: Receipt) -> Bool {
+  policy.start <= receipt.date <= (receipt.latest else receipt.date)
+    and (receipt.at_least else receipt.amount) <= receipt.amount
+}
 
 pub spec fn is_same_name(a: Str, b: Str) -> Bool { unicode.name_key(a) == unicode.name_key(b) }
 
@@ -187,6 +207,8 @@ pub fn Books.add_receipt(edit self, take receipt: Receipt) fails Problem {
   claim @bills == old @bills and @obligations == old @obligations
 
   if receipt.date < @policy.start { fail Problem.before_start }
+  if receipt.worst_date() < receipt.date { fail Problem.latest_too_early }
+  if receipt.worst_amount() > receipt.amount { fail Problem.least_too_large }
   @count(receipt.amount)
   @receipts.push(receipt)
 }

@@ -1,4 +1,4 @@
-import ./samples { books_of, day, owe, payroll, receive }
+import ./samples { books_of, day, hope_for, owe, payroll, receive }
 
 fn mill_bill() -> Bill {
   Bill { supplier: "Mill", invoice: "A-1", issued: day(-5), amount: 100 }
@@ -30,7 +30,19 @@ test "an item that makes no sense is refused, and changes nothing" {
   expect books.add_bill(Bill { ..mill_bill(), supplier: "Slow" }) fails :date_too_late
   expect receive(edit books, 5, on: -1) fails :before_start
   expect payroll(edit books, 5, on: -1) fails :before_start
+  expect hope_for(edit books, 5, on: 3, latest: 2) fails :latest_too_early
+  expect hope_for(edit books, 5, on: 3, at_least: 5.01) fails :least_too_large
   expect books == before
+}
+
+test "a receipt is doubtful only if its worst differs from what's expected" {
+  var books = books_of([])
+  receive(edit books, 5, on: 3)
+  hope_for(edit books, 5, on: 3, latest: 3, at_least: 5)
+  hope_for(edit books, 5, on: 3, latest: 4)
+  hope_for(edit books, 5, on: 3, at_least: 4.99)
+  hope_for(edit books, 5, on: 3, at_least: 0)
+  expect books.receipts.map(receipt => receipt.is_doubtful()) == [false, false, true, true, true]
 }
 
 test "every amount counts toward the largest total" {

@@ -1,5 +1,6 @@
 // Reads the books from CSV. Every column has to be there even if its cells are blank, so that a
-// misspelled heading such as "disputd" can't get a bill paid.
+// misspelled heading such as "disputd" can't get a bill paid. Only a receipt's worst case may be
+// left out.
 
 import csv
 import time { Date }
@@ -40,7 +41,9 @@ data BillRow {
 }
 
 data ObligationRow { name: Text, date: Date, amount: Amount, payroll: Bool? }
-data ReceiptRow { name: Text, date: Date, amount: Amount }
+data ReceiptRow { name: Text, date: Date, amount: Amount, latest: Date?, at_least: Amount? }
+
+const optional_columns: [Str] = ["latest", "at_least"]
 
 SupplierRow is csv.Csv
 BillRow is csv.Csv
@@ -65,9 +68,7 @@ fn add_rows(edit books: Books, sheet: Sheet, text: Str) {
   match sheet {
     :suppliers => each_row<SupplierRow>(text, row => books.add_supplier(supplier_of(row)))
     :bills => each_row<BillRow>(text, row => books.add_bill(bill_of(row)))
-    :receipts => each_row<ReceiptRow>(text, row => {
-      books.add_receipt(Receipt { name: row.name, date: row.date, amount: row.amount })
-    })
+    :receipts => each_row<ReceiptRow>(text, row => books.add_receipt(receipt_of(row)))
     :obligations => each_row<ObligationRow>(text, row => {
       is_payroll = row.payroll else false
       books.add_obligation(Obligation {
@@ -87,12 +88,16 @@ fn each_row<Row: csv.Csv + Owned>(text: Str, add: fn(Row) fails books.Problem) {
   var reader = csv.named_reader(text, ',')
   reader.rename_columns(name => name.trim().lower_ascii())
   for name in csv.column_names<Row>() {
-    if not reader.names.has(name) { fail MissingColumn { name } }
+    if not reader.names.has(name) and not optional_columns.has(name) { fail MissingColumn { name } }
   }
 
   while reader.next() {
     if reader.row.all(cell => cell.is_blank()) { continue }
-    row = reader.decode<Row>(csv.RecordOptions { trim_cells: true })
+    row = reader.decode<Row>(csv.RecordOptions {
+      allow_missing: optional_columns,
+      trim_cells: true,
+    })
+
     add(row) catch problem { fail Refused { line: reader.line, problem } }
   }
 }
@@ -121,5 +126,15 @@ fn bill_of(row: BillRow) -> Bill {
     due: row.due,
     amount: row.amount,
     is_disputed: row.disputed else false,
+  }
+}
+
+fn receipt_of(row: ReceiptRow) -> Receipt {
+  Receipt {
+    name: row.name,
+    date: row.date,
+    amount: row.amount,
+    latest: row.latest,
+    at_least: row.at_least,
   }
 }

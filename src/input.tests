@@ -50,6 +50,32 @@ test "receipts and obligations are read" {
     == [Obligation { name: "Wages", date: day(1), amount: 5, is_payroll: true }]
 }
 
+test "a receipt's latest and at_least may each be given, blank or absent" {
+  sales = Receipt { name: "Sales", date: day(1), amount: 5 }
+  (columns, cells, expected) = each(
+    ("latest,at_least", "2027-01-12,4.50", Receipt { ..sales, latest: day(4), at_least: 4.5 }),
+    ("latest,at_least", " ,", sales),
+    (" Latest", "2027-01-12", Receipt { ..sales, latest: day(4) }),
+    ("at_least", "0", Receipt { ..sales, at_least: 0 }),
+  )
+
+  expect read(:receipts, "name,date,amount,{columns}\nSales,2027-01-09,5,{cells}\n").receipts
+    == [expected]
+}
+
+test "a receipt whose worst is better than expected, or can't be read, is reported with its line" {
+  start = "name,date,amount,latest,at_least\nSales,2027-01-09,5,2027-01-09,5\nHotel,2027-01-09,5"
+  expect ["2027-01-08,", ",5.01", "soon,", ",-1"].map(
+    cells => complaint(:receipts, "{start},{cells}\n")
+  )
+    == [
+      "receipts.csv: this receipt's latest is before its date, on line 3",
+      "receipts.csv: this receipt's at_least is above its amount, on line 3",
+      "receipts.csv: latest: must be a date, such as 2026-01-02, on line 3",
+      "receipts.csv: at_least: must be 0 to 10000000000000, on line 3",
+    ]
+}
+
 test "a mistake is reported with its sheet and line" {
   expect [
     complaint(:bills, "supplier,invoice,issued,due,amount,disputd\n"),

@@ -57,6 +57,24 @@ test "a payment from the cushion is marked" with scenarios {
   })
 }
 
+test "the summary counts the doubtful receipts, at their expected amounts" with scenarios {
+  with_example(() => {
+    write_file(
+      "in/receipts.csv",
+      """
+        name,date,amount,latest,at_least
+        Hotel,2027-01-12,4000,2027-01-26,
+        Sublet,2027-01-12,100,2027-01-12,100
+        Shop,2027-01-13,500,,300
+        """,
+    )
+    expect run_command("in {policy} --cash 6500").stdout.lines()[3..5] == [
+      "  Payrolls listed              up to 2027-02-12",
+      "  Doubtful receipts            2, for 4,500.00",
+    ]
+  })
+}
+
 test "a list is printed as CSV, with any warnings kept out of it" with scenarios {
   with_example(() => {
     run = run_command("in {policy} --cash 5000 --csv payments")

@@ -60,15 +60,20 @@ fn summary(plan: Plan) -> Text {
   policy = books.policy
   last_payroll = books.obligations.filter(due => due.is_payroll).max_by(due => due.date)
   payrolls = if last_payroll is some(last) { "up to {last.date}" } else { "none" }
-  "Plan for {policy.weeks.with_noun("week", "weeks")} from {policy.start}\n" + indented(
-    [
-      ["Lowest cash", "{money(plan.low.balance)} on {plan.low.date}"],
-      ["Cushion", money(policy.cushion)],
-      ["Payrolls listed", payrolls],
-      ["Cost of deferrals and stops", money(plan.cost())],
-    ],
-    [],
-  )
+  var rows: List<List<Text>> = [
+    ["Lowest cash", "{money(plan.low.balance)} on {plan.low.date}"],
+    ["Cushion", money(policy.cushion)],
+    ["Payrolls listed", payrolls],
+  ]
+
+  doubtful = books.receipts.filter(receipt => receipt.is_doubtful())
+  if not doubtful.is_empty() {
+    total = doubtful.sum(receipt => receipt.amount)
+    rows.push(["Doubtful receipts", "{doubtful.size}, for {money(total)}"])
+  }
+
+  rows.push(["Cost of deferrals and stops", money(plan.cost())])
+  "Plan for {policy.weeks.with_noun("week", "weeks")} from {policy.start}\n" + indented(rows, [])
 }
 
 fn week_section(books: Books, week: Week) -> Text {

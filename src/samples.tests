@@ -43,6 +43,18 @@ pub fn receive(edit books: Books, amount: Amount, on: Int) {
   books.add_receipt(Receipt { name: "Sales", date: day(on), amount })
 }
 
+// Adds a receipt that may come late or short.
+pub fn hope_for(
+  edit books: Books,
+  amount: Amount,
+  on: Int,
+  latest: Int? = none,
+  at_least: Amount? = none,
+) {
+  name = "R{books.receipts.size}"
+  books.add_receipt(Receipt { name, date: day(on), amount, latest: latest.map(day), at_least })
+}
+
 pub fn payroll(edit books: Books, amount: Amount, on: Int) {
   books.add_obligation(Obligation { name: "Wages", date: day(on), amount, is_payroll: true })
 }
