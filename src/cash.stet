@@ -1,7 +1,7 @@
 // Projects the bank balance. A day's balance is what's left after all of that day's movements.
 
 import time { Date }
-import ./books { Books, Money }
+import ./books { Books, Money, Receipt }
 
 // Money that comes in, or goes out if it's negative.
 pub data Movement { date: Date, amount: Money }
@@ -10,9 +10,28 @@ pub data Low { date: Date, balance: Money }
 
 // The balance on a date, in cents, if no supplier is paid.
 pub spec fn cents_before_bills(books: Books, date: Date) -> Int {
+  cents_without_receipts(books, date) + books.receipts.sum(receipt => expected_by(receipt, date))
+}
+
+// The same, with every receipt at its worst but those that are dated before today.
+pub spec fn safe_cents_before_bills(books: Books, today: Date, date: Date) -> Int {
+  cents_without_receipts(books, date) + books.receipts.sum(receipt => {
+    if receipt.date < today { expected_by(receipt, date) } else { worst_by(receipt, date) }
+  })
+}
+
+pub spec fn cents_without_receipts(books: Books, date: Date) -> Int {
   books.policy.cash.units
-    + books.receipts.sum(receipt => if receipt.date <= date { receipt.amount.units } else { 0 })
     - books.obligations.sum(due => if due.date <= date { due.amount.units } else { 0 })
+}
+
+pub spec fn expected_by(receipt: Receipt, date: Date) -> Int {
+  if receipt.date <= date { receipt.amount.units } else { 0 }
+}
+
+pub spec fn worst_by(receipt: Receipt, date: Date) -> Int {
+  least = receipt.at_least else receipt.amount
+  if (receipt.latest else receipt.date) <= date { least.units } else { 0 }
 }
 
 pub spec fn cents_by(movements: [Movement], date: Date) -> Int {
@@ -35,8 +54,32 @@ pub fn Forecast.new(books: Books, others: [Movement]) -> Forecast {
   }
 
   incoming = books.receipts.map(receipt => Movement { date: receipt.date, amount: receipt.amount })
+  without_receipts(books, incoming + others)
+}
+
+// Projects what it's safe to rely on today, if no supplier is paid. The bookkeeper can see whether
+// earlier receipts have come, so they're taken as expected, and all others at their worst.
+pub fn Forecast.safe_on(books: Books, today: Date) -> Forecast {
+  claim every date: Date {
+    result.cents_on(date) == safe_cents_before_bills(books, today, date)
+  }
+
+  without_receipts(books, books.receipts.map(receipt => {
+    if receipt.date < today {
+      Movement { date: receipt.date, amount: receipt.amount }
+    } else {
+      Movement { date: receipt.worst_date(), amount: receipt.worst_amount() }
+    }
+  }))
+}
+
+fn without_receipts(books: Books, others: [Movement]) -> Forecast {
+  claim every date: Date {
+    result.cents_on(date) == cents_without_receipts(books, date) + cents_by(others, date)
+  }
+
   outgoing = books.obligations.map(due => Movement { date: due.date, amount: -due.amount })
-  var movements = incoming + outgoing + others
+  var movements = outgoing + others
   movements.sort_by(movement => movement.date)
   Forecast { opening: books.policy.cash, movements }
 }

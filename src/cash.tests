@@ -1,4 +1,4 @@
-import ./samples { books_of, day, payroll, receive }
+import ./samples { books_of, day, hope_for, payroll, receive }
 
 test "the lowest balance looks past a good week to the payroll after it" {
   var books = books_of([], cash: 100)
@@ -17,6 +17,15 @@ test "a receipt covers a payroll on the same day, but not the day before" {
   expect Forecast(books, []).lowest_from(day(0)) == Low { date: day(0), balance: 100 }
   payroll(edit books, 300, on: 4)
   expect Forecast(books, []).lowest_from(day(0)) == Low { date: day(4), balance: -200 }
+}
+
+test "a doubtful receipt is taken at its worst until the day after its date" {
+  var books = books_of([], cash: 100)
+  hope_for(edit books, 500, on: 7, latest: 20, at_least: 300)
+  (today, expected) = each((0, [100, 100, 400]), (7, [100, 100, 400]), (8, [600, 600, 600]))
+  forecast = Forecast.safe_on(books, day(today))
+  expect [8, 19, 20].map(on => forecast.balance_on(day(on)).units)
+    == expected.map(whole => 100 * whole)
 }
 
 type Day = Int where 0 <= it <= 9

@@ -33,9 +33,10 @@ pub type Draft {
   pub readonly items: List<Item>,
   pub readonly accounts: List<Account>,
   pub readonly stage: Stage = :essentials,
-  // Cash is already below the stage's floor on a day after any earlier week, so those can't change.
+  // Safe cash is already below the stage's floor in the week before, so no earlier one can change.
   pub readonly first_open_week: Int = 0,
-  // The lowest balance in each week. The last week takes in every day after the plan too.
+  // The lowest balance that each week can rely on. From any week on, the least of these is the
+  // least safe cash.
   pub readonly spare: List<Int>,
   harm: Harm = Harm {},
   history: List<(Size, List<Int>)> = [],  // What to put back if an attempt is given up.
@@ -45,13 +46,12 @@ pub type Draft {
 // Starts with nothing paid.
 pub fn Draft.new(books: Books) -> Draft {
   policy = books.policy
-  forecast = Forecast(books, [])
   standings = List.filled(policy.weeks, Standing {})
   var draft = Draft {
     policy,
     items: [],
     accounts: books.suppliers.map(supplier => { Account { supplier, bills: [], standings } }),
-    spare: List.filled_by(policy.weeks, week => lowest_in(forecast, policy, week).units),
+    spare: spare_before_bills(books),
   }
 
   for at, bill in books.bills {
@@ -66,10 +66,25 @@ pub fn Draft.new(books: Books) -> Draft {
   draft
 }
 
+// If the next week's safe cash is no higher, it already guards the later days, so a week answers
+// only for its own. Otherwise an early discount would seem to use the cushion in every week before
+// a payroll.
+fn spare_before_bills(books: Books) -> List<Int> {
+  var spare = List<Int>(), next: Money? = none
+  for week in reverse 0..books.policy.weeks {
+    today = books.policy.pay_day(week)
+    forecast = Forecast.safe_on(books, today)
+    safe_cash = forecast.lowest_from(today).balance
+    lowest = if next == safe_cash { lowest_in(forecast, books.policy, week) } else { safe_cash }
+    spare.push(lowest.units)
+    next = safe_cash
+  }
+
+  spare.reversed()
+}
+
 fn lowest_in(forecast: Forecast, policy: Policy, week: Int) -> Money {
-  first = policy.pay_day(week)
-  if week == policy.weeks - 1 { return forecast.lowest_from(first).balance }
-  days = first.through(policy.pay_day(week + 1))[..7]
+  days = policy.pay_day(week).through(policy.pay_day(week + 1))[..7]
   days.map(date => forecast.balance_on(date)).min() else panic("a week has days")
 }
 

@@ -1,4 +1,6 @@
-import ./samples { books_of, day, owe, payroll, receive }
+import random
+import ./model
+import ./samples { books_of, day, hope_for, owe, payroll, receive }
 
 fn sample() -> Draft {
   mill = Supplier {
@@ -31,6 +33,29 @@ test "each week's spare cash allows for its payrolls, and for discounts" {
     Payment { bill: 0, date: day(0), amount: 100, is_optional: false },
     Payment { bill: 0, date: day(7), amount: 488, discount: 12, is_optional: false },
   ]
+}
+
+test "from any week on, the least spare cash is the model's least safe cash" (seed: u64) {
+  var rng = random.new(seed)
+  var books = model.random_books(edit rng, bills: 2, step: 1, has_partial: true)
+  model.add_doubts(edit books, edit rng, each(0..5))
+  spare = Draft(books).spare
+  for week in 0..spare.size {
+    expect spare[week..].min() == model.least_safe_cash(books, [], day(7 * week)).units
+  }
+}
+
+// Spare cash is all that the planner knows of receipts, so allowing for doubt can't change these
+// plans.
+test "with no doubtful receipt, spare cash is each week's lowest expected balance" (seed: u64) {
+  var rng = random.new(seed)
+  var books = model.random_books(edit rng, bills: 2, step: 1, has_partial: true)
+  hope_for(edit books, 300, on: 7, latest: 7, at_least: 300)
+  days = model.balances(books, [], day(0))
+  for week, cents in Draft(books).spare {
+    end = if week == books.policy.weeks - 1 { days.size } else { 7 * week + 7 }
+    expect Money.units(cents) == days[7 * week..end].min()
+  }
 }
 
 test "a bill that's paid down to its discount is settled" {

@@ -38,8 +38,33 @@ pub table Breach  | message: Str {
 
 // The projected balance on a date, in cents, with these payments made.
 pub spec fn cents_on(books: Books, payments: [Payment], date: Date) -> Int {
-  cash.cents_before_bills(books, date)
-    - payments.sum(payment => if payment.date <= date { payment.amount.units } else { 0 })
+  cash.cents_before_bills(books, date) - cents_paid(payments, date)
+}
+
+// The balance on a date that it's safe to rely on today, with the lists up to today's paid. Today's
+// safe cash is the lowest of these, from today on.
+pub spec fn safe_cents_on(books: Books, payments: [Payment], today: Date, date: Date) -> Int {
+  cash.safe_cents_before_bills(books, today, date) - cents_paid(payments, today)
+}
+
+pub spec fn cents_paid(payments: [Payment], date: Date) -> Int {
+  payments.sum(payment => if payment.date <= date { payment.amount.units } else { 0 })
+}
+
+// The least that a payment may leave in the account.
+pub spec fn cents_to_keep(books: Books, payment: Payment) -> Int {
+  if payment.is_optional { books.policy.cushion.units } else { 0 }
+}
+
+// Whether today's safe cash is enough for each payment that's been made by then.
+pub spec fn is_safe_on(books: Books, payments: [Payment], today: Date) -> Bool {
+  every payment in payments {
+    every date: Date {
+      if payment.date <= today <= date {
+        safe_cents_on(books, payments, today, date) >= cents_to_keep(books, payment)
+      }
+    }
+  }
 }
 
 pub spec fn is_allowed(books: Books, payment: Payment) -> Bool {
@@ -137,6 +162,10 @@ pub type Ledger {
 
   claim every payment in @payments { payment.is_optional or is_needed(@books, @payments, payment) }
 
+  claim every today: Date {
+    if is_payment_day(@books, today) { is_safe_on(@books, @payments, today) }
+  }
+
   // Whatever is paid, the account can still meet every later payroll and obligation.
   claim every payment in @payments {
     every date: Date {
@@ -162,18 +191,37 @@ pub fn Ledger.new(take books: Books, take payments: List<Payment>) -> Ledger fai
   check_order(payments)
   outcomes = settle(books, payments)
 
-  forecast = forecast_with(books, payments)
   if payments.min_by(payment => payment.date) is some(first) {
-    if forecast.lowest_from(first.date).balance < 0 { fail Breach.overdrawn }
+    if not has_safe_cash(books, payments, first.date, 0) { fail Breach.overdrawn }
   }
 
   if payments.filter(payment => payment.is_optional).min_by(payment => payment.date)
       is some(first) {
-    if forecast.lowest_from(first.date).balance < books.policy.cushion { fail Breach.under_cushion }
+    if not has_safe_cash(books, payments, first.date, books.policy.cushion) {
+      fail Breach.under_cushion
+    }
   }
 
   if not needless(books, payments).is_empty() { fail Breach.not_needed }
   Ledger { books, payments, outcomes }
+}
+
+// Whether safe cash is at least the floor on each payment day from the first one on.
+fn has_safe_cash(books: Books, payments: [Payment], first: Date, floor: Money) -> Bool {
+  for week in 0..books.policy.weeks {
+    today = books.policy.pay_day(week)
+    if today < first { continue }
+    low = Forecast.safe_on(books, today).lowest_from(today)
+    if low.balance - paid_by(payments, today) < floor { return false }
+  }
+
+  true
+}
+
+pub fn paid_by(payments: [Payment], date: Date) -> Money {
+  claim result.units == cents_paid(payments, date)
+
+  payments.sum(payment => if payment.date <= date { payment.amount } else { 0 })
 }
 
 // Finds the payments that may use the cushion, though no deliveries depend on them.

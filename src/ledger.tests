@@ -1,5 +1,5 @@
 import ./books { Supplier }
-import ./samples { books_of, day, owe, payroll, receive }
+import ./samples { books_of, day, hope_for, owe, payroll, receive }
 
 const whole = 0
 const partial = 1
@@ -52,6 +52,22 @@ test "only an essential payment may use the cushion, and none may use the payrol
   expect Ledger(sample(), [pay(partial, 1200, is_optional: false)]).payments.size == 1
   expect Ledger(sample(), [pay(partial, 1200.01, is_optional: false)]) fails :overdrawn
   expect Ledger(sample(), [pay(whole, 500, is_optional: false)]) fails :not_essential
+}
+
+test "no payment may rely on a doubtful receipt before it can be seen to have come" {
+  var books = sample()
+  hope_for(edit books, 500, on: 7, latest: 91, at_least: each(none, 0))
+  payroll(edit books, 100, on: 90)
+  expect Ledger(books, [pay(partial, 900), pay(partial, 500, on: 14)]).payments.size == 2
+  expect Ledger(books, [pay(partial, 900.01, on: each(0, 7))]) fails :under_cushion
+  expect Ledger(books, [pay(partial, 1200, is_optional: false)]) fails :overdrawn
+}
+
+test "an optional payment needs the cushion in the safe cash of later payment days too" {
+  var books = sample()
+  hope_for(edit books, 5000, on: 21, at_least: 0)
+  later = pay(partial, 600, on: 21, is_optional: false)
+  expect Ledger(books, [pay(whole, 500), later]) fails :under_cushion
 }
 
 // Whether the ledger lets this payment use the cushion. The bill is for 500.00, and is due on

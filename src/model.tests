@@ -2,9 +2,9 @@
 // none of the library's rules.
 import random { Rng }
 import time
-import ./books { Amount, Balance, Books, Money, Obligation, Percent, Supplier }
+import ./books { Amount, Balance, Books, Money, Obligation, Percent, Receipt, Supplier }
 import ./ledger { Payment }
-import ./samples { books_of, day, owe, payroll, receive }
+import ./samples { books_of, day, hope_for, owe, payroll, receive }
 
 // Makes up books that are usually short of cash. Bills are multiples of `step` cents.
 pub fn random_books(edit rng: Rng, bills: Int, step: Int, has_partial: Bool) -> Books {
@@ -117,11 +117,37 @@ pub fn discount_books(edit rng: Rng, bills: Int, cushion: Amount, essential_shar
   books
 }
 
+// Adds receipts that mostly may come late or short. Amounts are multiples of `step` cents.
+pub fn add_doubts(edit books: Books, edit rng: Rng, count: Int, step: Int = 1) {
+  for _ in 0..count {
+    steps = rng.below(150_000 / step)
+    on = rng.below(23)
+    latest: Int? = if rng.chance(0.7) { on + rng.below(18) } else { none }
+    least: Amount? = if rng.chance(0.5) { Amount.units(step * rng.between(0, steps)) } else { none }
+    hope_for(edit books, Amount.units(step * steps), on, latest, least)
+
+    // The doubt matters most if something depends on the money.
+    if rng.chance(0.5) {
+      payroll(edit books, Amount.units(step * rng.between(0, steps)), on + rng.below(10))
+    }
+  }
+}
+
 // The balance at the end of each day from this one on.
 pub fn balances(books: Books, payments: [Payment], from: time.Date) -> List<Money> {
+  balances_with(books.receipts, books, payments, from)
+}
+
+// The same, if these receipts come in place of those in the books.
+pub fn balances_with(
+  receipts: [Receipt],
+  books: Books,
+  payments: [Payment],
+  from: time.Date,
+) -> List<Money> {
   var balance: Money = books.policy.cash, each_day = List<Money>()
   for today in day(0).through(day(40)) {
-    for receipt in books.receipts {
+    for receipt in receipts {
       if receipt.date == today { balance += receipt.amount }
     }
 
@@ -141,6 +167,36 @@ pub fn balances(books: Books, payments: [Payment], from: time.Date) -> List<Mone
 
 pub fn lowest_balance(books: Books, payments: [Payment], from: time.Date) -> Money {
   balances(books, payments, from).min() else panic("the plan is within 40 days")
+}
+
+pub fn at_worst(receipt: Receipt) -> Receipt {
+  Receipt {
+    name: receipt.name,
+    date: receipt.latest else receipt.date,
+    amount: receipt.at_least else receipt.amount,
+  }
+}
+
+// The lowest balance from today on, if these receipts come and the lists up to today's are paid.
+pub fn lowest_with(
+  receipts: [Receipt],
+  books: Books,
+  payments: [Payment],
+  today: time.Date,
+) -> Money {
+  made = payments.filter(payment => payment.date <= today)
+  balances_with(receipts, books, made, today).min() else panic("the plan is within 40 days")
+}
+
+// The least safe cash on this payment day or a later one.
+pub fn least_safe_cash(books: Books, payments: [Payment], from: time.Date) -> Money {
+  days = List.filled_by(books.policy.weeks, week => day(7 * week)).filter(today => today >= from)
+  safe_cash = days.map(today => {
+    receipts = books.receipts.map(each => if each.date < today { each } else { at_worst(each) })
+    lowest_with(receipts, books, payments, today)
+  })
+
+  safe_cash.min() else panic("that's a payment day")
 }
 
 pub fn owed_after(books: Books, payments: [Payment], at: Size, today: time.Date) -> Money {

@@ -1,5 +1,5 @@
-import ./books { Supplier }
-import ./samples { books_of, owe, paid, payroll, receive }
+import ./books { Amount, Money, Supplier }
+import ./samples { books_of, hope_for, owe, paid, payroll, receive }
 
 fn mill() -> Supplier {
   Supplier { name: "Mill", is_essential: true, stop_after_days: 14 }
@@ -27,6 +27,32 @@ test "nothing is paid until a payroll that's short has passed" {
   payroll(edit books, 1200, on: 8)
   receive(edit books, 900, on: 10)
   expect paid(choose(books)) == ["B0 day 14: 100.00"]
+}
+
+test "even an essential supplier waits until a receipt that payroll needs can be seen to have come" {
+  (on, latest, expected) = each((7, 9, 0), (6, 10, 7), (7, 10, 14), (7, 2_000_000, 14))
+  var books = books_of([mill()], cash: 1000)
+  owe(edit books, "Mill", 100, due: -30)
+  hope_for(edit books, 900, on, latest)
+  payroll(edit books, 1000, on: 9)
+  expect paid(choose(books)) == ["B0 day {expected}: 100.00"]
+}
+
+test "a payment is from the cushion if safe cash is below it, whatever is expected" {
+  (at_least, mark) = each((Money(100), ""), (Money(99.99), "!"))
+  var books = books_of([mill()], cash: 500, cushion: 500)
+  owe(edit books, "Mill", 100, due: -30)
+  hope_for(edit books, 900, on: 0, at_least: Amount(at_least))
+  expect paid(choose(books)) == ["B0 day 0: 100.00{mark}"]
+}
+
+test "the cushion isn't put at risk for a discount, if deliveries can be kept without it" {
+  var books =
+    books_of([Supplier { ..mill(), discount: 2, discount_days: 10 }], cash: 2000, cushion: 500)
+  owe(edit books, "Mill", 1000, due: 0, issued: -8)
+  hope_for(edit books, 3000, on: 4, at_least: 0)
+  payroll(edit books, 1000, on: 25)
+  expect paid(choose(books)) == ["B0 day 7: 1000.00"]
 }
 
 test "a credit limit is met to the cent if partial payments are accepted, or else by whole bills" {

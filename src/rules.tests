@@ -3,26 +3,31 @@ import random
 import time
 import ./books { Amount, Books, Money }
 import ./ledger { Payment }
-import ./model { balances, discount_books, judge, lowest_balance, owed_after, random_books }
+import ./model {
+  add_doubts, balances, discount_books, judge, least_safe_cash, lowest_balance, owed_after,
+  random_books,
+}
 import ./planner { choose }
 import ./samples { day, payroll, receive }
 
 type BillCount = Int where 0 <= it <= 9
 
-fn any_books(seed: u64, bills: BillCount) -> Books {
+fn any_books(seed: u64, bills: BillCount, doubts: Int) -> Books {
   var rng = random.new(seed)
-  random_books(edit rng, bills, step: 1, has_partial: true)
+  var books = random_books(edit rng, bills, step: 1, has_partial: true)
+  add_doubts(edit books, edit rng, doubts)
+  books
 }
 
 test "payroll is safe, and the cushion is used only where an essential supplier would stop" (
   seed: u64,
   bills: BillCount,
 ) {
-  books = any_books(seed, bills)
+  books = any_books(seed, bills, doubts: each(0, 4))
   payments = choose(books).payments
   for payment in payments {
-    lowest = lowest_balance(books, payments, payment.date)
-    expect lowest >= 0
+    lowest = least_safe_cash(books, payments, payment.date)
+    expect lowest_balance(books, payments, payment.date) >= lowest >= 0
     expect payment.is_optional == (lowest >= books.policy.cushion)
     if payment.is_optional { continue }
 
@@ -35,7 +40,7 @@ test "every bill is accounted for, and is paid only as its supplier allows" (
   seed: u64,
   bills: BillCount,
 ) {
-  books = any_books(seed, bills)
+  books = any_books(seed, bills, doubts: each(0, 4))
   ledger = choose(books)
   for at, bill in books.bills {
     payments = ledger.payments.filter(payment => payment.bill == at)
@@ -49,7 +54,7 @@ test "every bill is accounted for, and is paid only as its supplier allows" (
 }
 
 test "no overdue bill waits while there's spare cash for it" (seed: u64, bills: BillCount) {
-  books = any_books(seed, bills)
+  books = any_books(seed, bills, doubts: each(0, 4))
   payments = choose(books).payments
   for week in 0..books.policy.weeks {
     today = day(7 * week)
@@ -61,7 +66,7 @@ test "no overdue bill waits while there's spare cash for it" (seed: u64, bills: 
 
       others = payments.filter(payment => payment.bill != at or payment.date <= today)
       sooner = others + [Payment { bill: at, date: today, amount: owed }]
-      expect lowest_balance(books, sooner, today) < books.policy.cushion
+      expect least_safe_cash(books, sooner, today) < books.policy.cushion
     }
   }
 }

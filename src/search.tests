@@ -1,7 +1,7 @@
 import ./books { Amount, Books, Money, Supplier }
 import ./ledger { Payment }
 import ./model {
-  Verdict, balances, coarse_books, discount_books, judge, lowest_balance, random_books,
+  Verdict, add_doubts, balances, coarse_books, discount_books, judge, least_safe_cash, random_books,
 }
 import ./planner { choose }
 import ./samples { books_of, day, owe, paid, payroll, receive }
@@ -92,7 +92,7 @@ fn schedules(books: Books, at: Size, unit: Int, owed: Money, week: Int = 0) -> L
   found
 }
 
-// Tries every way to pay the bills from `at` on, without taking cash below the floor.
+// Tries every way to pay the bills from `at` on, without taking safe cash below the floor.
 fn lowest_score<Score: Ordered + Copy + Owned>(
   books: Books,
   floor: Money,
@@ -106,7 +106,7 @@ fn lowest_score<Score: Ordered + Copy + Owned>(
   for schedule in schedules(books, at, unit, bill.amount) {
     more = payments + schedule
     first = more.min_by(payment => payment.date)
-    if first is some(payment) and lowest_balance(books, more, payment.date) < floor { continue }
+    if first is some(payment) and least_safe_cash(books, more, payment.date) < floor { continue }
     scores.push(lowest_score(books, floor, unit, score, more, at + 1))
   }
 
@@ -127,7 +127,8 @@ test "on small books, trying every plan finds none that's better" {
   set_time_limit(120s)
   number = each(0..500)
   var rng = random.new(u64(number))
-  books = random_books(edit rng, bills: 3 + number % 4, step: 3000, has_partial: false)
+  var books = random_books(edit rng, bills: 3 + number % 4, step: 3000, has_partial: false)
+  add_doubts(edit books, edit rng, each(0, 3))
   payments = choose(books).payments
   chosen = judge(books, payments)
   expect essential_stops(chosen) == essential_stops(best_possible(books, floor: 0, unit: 3000))
