@@ -54,34 +54,36 @@ pub fn Forecast.new(books: Books, others: [Movement]) -> Forecast {
   }
 
   incoming = books.receipts.map(receipt => Movement { date: receipt.date, amount: receipt.amount })
-  without_receipts(books, incoming + others)
-}
-
-// Projects what it's safe to rely on today, if no supplier is paid. The bookkeeper can see whether
-// earlier receipts have come, so they're taken as expected, and all others at their worst.
-pub fn Forecast.safe_on(books: Books, today: Date) -> Forecast {
-  claim every date: Date {
-    result.cents_on(date) == safe_cents_before_bills(books, today, date)
-  }
-
-  without_receipts(books, books.receipts.map(receipt => {
-    if receipt.date < today {
-      Movement { date: receipt.date, amount: receipt.amount }
-    } else {
-      Movement { date: receipt.worst_date(), amount: receipt.worst_amount() }
-    }
-  }))
-}
-
-fn without_receipts(books: Books, others: [Movement]) -> Forecast {
-  claim every date: Date {
-    result.cents_on(date) == cents_without_receipts(books, date) + cents_by(others, date)
-  }
-
   outgoing = books.obligations.map(due => Movement { date: due.date, amount: -due.amount })
-  var movements = outgoing + others
-  movements.sort_by(movement => movement.date)
-  Forecast { opening: books.policy.cash, movements }
+  Forecast { opening: books.policy.cash, movements: [] }.plus(incoming + outgoing + others)
+}
+
+pub fn Forecast.plus(self, others: [Movement]) -> Forecast {
+  claim every date: Date {
+    result.cents_on(date) == @cents_on(date) + cents_by(others, date)
+  }
+
+  var movements = @movements + others
+  if not others.is_empty() { movements.sort_by(movement => movement.date) }
+  Forecast { opening: @opening, movements }
+}
+
+// The movements that put receipts at their worst. Those dated before today are left as expected,
+// since the bookkeeper can see whether they've come.
+pub fn setbacks(books: Books, today: Date) -> List<Movement> {
+  claim every date: Date {
+    cents_before_bills(books, date) + cents_by(result, date)
+      == safe_cents_before_bills(books, today, date)
+  }
+
+  var movements = List<Movement>()
+  for receipt in books.receipts {
+    if not receipt.is_doubtful() or receipt.date < today { continue }
+    movements.push(Movement { date: receipt.date, amount: -receipt.amount })
+    movements.push(Movement { date: receipt.worst_date(), amount: receipt.worst_amount() })
+  }
+
+  movements
 }
 
 pub fn Forecast.balance_on(self, date: Date) -> Money {

@@ -23,7 +23,7 @@ test "a doubtful receipt is taken at its worst until the day after its date" {
   var books = books_of([], cash: 100)
   hope_for(edit books, 500, on: 7, latest: 20, at_least: 300)
   (today, expected) = each((0, [100, 100, 400]), (7, [100, 100, 400]), (8, [600, 600, 600]))
-  forecast = Forecast.safe_on(books, day(today))
+  forecast = Forecast(books, []).plus(setbacks(books, day(today)))
   expect [8, 19, 20].map(on => forecast.balance_on(day(on)).units)
     == expected.map(whole => 100 * whole)
 }

@@ -70,10 +70,11 @@ pub fn Draft.new(books: Books) -> Draft {
 // only for its own. Otherwise an early discount would seem to use the cushion in every week before
 // a payroll.
 fn spare_before_bills(books: Books) -> List<Int> {
+  expected = Forecast(books, [])
   var spare = List<Int>(), next: Money? = none
   for week in reverse 0..books.policy.weeks {
     today = books.policy.pay_day(week)
-    forecast = Forecast.safe_on(books, today)
+    forecast = expected.plus(cash.setbacks(books, today))
     safe_cash = forecast.lowest_from(today).balance
     lowest = if next == safe_cash { lowest_in(forecast, books.policy, week) } else { safe_cash }
     spare.push(lowest.units)

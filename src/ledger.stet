@@ -208,10 +208,11 @@ pub fn Ledger.new(take books: Books, take payments: List<Payment>) -> Ledger fai
 
 // Whether safe cash is at least the floor on each payment day from the first one on.
 fn has_safe_cash(books: Books, payments: [Payment], first: Date, floor: Money) -> Bool {
+  expected = Forecast(books, [])
   for week in 0..books.policy.weeks {
     today = books.policy.pay_day(week)
     if today < first { continue }
-    low = Forecast.safe_on(books, today).lowest_from(today)
+    low = expected.plus(cash.setbacks(books, today)).lowest_from(today)
     if low.balance - paid_by(payments, today) < floor { return false }
   }
 
