@@ -13,6 +13,11 @@ pub spec fn cents_before_bills(books: Books, date: Date) -> Int {
   cents_without_receipts(books, date) + books.receipts.sum(receipt => expected_by(receipt, date))
 }
 
+// The same, with every receipt at its worst.
+pub spec fn worst_cents_before_bills(books: Books, date: Date) -> Int {
+  cents_without_receipts(books, date) + books.receipts.sum(receipt => worst_by(receipt, date))
+}
+
 // The same, with every receipt at its worst but those that are dated before today.
 pub spec fn safe_cents_before_bills(books: Books, today: Date, date: Date) -> Int {
   cents_without_receipts(books, date) + books.receipts.sum(receipt => {

@@ -20,6 +20,7 @@ pub fn csv_of(plan: Plan, listing: Listing) -> Text {
 fn write_payments(edit sheet: csv.Writer, plan: Plan) {
   sheet.write_row([
     "date", "supplier", "invoice", "amount", "discount", "still_owed", "reason", "uses_cushion",
+    "counts_on_receipts",
   ])
   for week in plan.weeks {
     for listed in week.payments {
@@ -28,7 +29,7 @@ fn write_payments(edit sheet: csv.Writer, plan: Plan) {
         ["{week.date}"]
           + name_cells(plan.ledger.books, payment.bill)
           + [payment.amount, payment.discount, listed.still_owed].map(amount => amount.text())
-          + ["{listed.reason.name}", "{not payment.is_optional}"]
+          + ["{listed.reason.name}", "{not payment.is_optional}", "{not week.counts_on.is_empty()}"]
       )
     }
   }

@@ -21,8 +21,8 @@ fn sample() -> Plan {
 
 test "each payment has a row" {
   expect csv_of(sample(), :payments).lines() == [
-    "date,supplier,invoice,amount,discount,still_owed,reason,uses_cushion",
-    `2027-01-08,"Mill, Ltd",B0,980.00,20.00,0.00,deliveries,true`,
+    "date,supplier,invoice,amount,discount,still_owed,reason,uses_cushion,counts_on_receipts",
+    `2027-01-08,"Mill, Ltd",B0,980.00,20.00,0.00,deliveries,true,false`,
   ]
 }
 

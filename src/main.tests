@@ -79,7 +79,7 @@ test "a list is printed as CSV, with any warnings kept out of it" with scenarios
   with_example(() => {
     run = run_command("in {policy} --cash 5000 --csv payments")
     expect run.stdout.lines()[1]
-      == "2027-01-08,Stone Mill,M-311,1850.00,0.00,950.00,deliveries,true"
+      == "2027-01-08,Stone Mill,M-311,1850.00,0.00,950.00,deliveries,true,false"
     expect run.stderr == "warning: Cash falls below the cushion, to 909.50 on 2027-01-15.\n"
   })
 }
@@ -116,7 +116,9 @@ type BillCount = Int where 0 <= it <= 6
 
 fn any_books(seed: u64, bill_count: BillCount) -> Books {
   var rng = random.new(seed)
-  model.random_books(edit rng, bill_count, step: 1, has_partial: true)
+  var client = model.random_books(edit rng, bill_count, step: 1, has_partial: true)
+  if rng.chance(0.6) { model.add_doubts(edit client, edit rng, 4) }
+  client
 }
 
 // Writes the books as sheets, and runs the command on them. No name in them needs quotes.
@@ -135,11 +137,12 @@ fn run_on(client: Books, options: Str = "") -> CommandResult {
     "{name},{each.invoice},{each.issued},{each.due},{each.amount},{each.is_disputed}"
   }))
 
-  write_sheet(
-    "receipts",
-    receipts,
-    client.receipts.map(each => "{each.name},{each.date},{each.amount}"),
-  )
+  write_sheet("receipts", "name,date,amount,latest,at_least", client.receipts.map(each => {
+    latest = each.latest.map(date => "{date}") else ""
+    at_least = each.at_least.map(amount => amount.text()) else ""
+    "{each.name},{each.date},{each.amount},{latest},{at_least}"
+  }))
+
   write_sheet("obligations", obligations, client.obligations.map(each => {
     "{each.name},{each.date},{each.amount},{each.is_payroll}"
   }))
@@ -282,14 +285,25 @@ test "the printed lists have just the plan's payments, deferrals and stops, as t
       expect rows_under(section, "Defer", 7) == deferrals
       expect rows_under(section, "No deliveries", 2) == stops
 
-      for row in payments { payment_rows.push([date] + row) }
+      counted = week.counts_on.map(each => {
+        "  Counts on {each.name}: {each.amount.text().with_commas()}, expected {each.date}\n"
+      })
+
+      expect (section.cut('\n').1 else "").starts_with(counted.join(""))
+      expect section.count("Counts on") == counted.size
+
+      for at, listed in week.payments {
+        marks = [not listed.payment.is_optional, not counted.is_empty()].map(mark => "{mark}")
+        payment_rows.push([date] + payments[at] + ["{listed.reason.name}"] + marks)
+      }
+
       for row in deferrals { deferral_rows.push([date] + row[..6] + ["0.00", row[6]]) }
       for row in stops {
         deferral_rows.push([date, row[0], "", "", "", "", "", row[1], row[1]])
       }
     }
 
-    expect csv_rows(run_on(client, "--csv payments").stdout, 6) == payment_rows
+    expect csv_rows(run_on(client, "--csv payments").stdout, 9) == payment_rows
     expect csv_rows(run_on(client, "--csv deferrals").stdout, 9) == deferral_rows
   })
 }

@@ -199,6 +199,20 @@ pub fn least_safe_cash(books: Books, payments: [Payment], from: time.Date) -> Mo
   safe_cash.min() else panic("that's a payment day")
 }
 
+pub fn counted_on(books: Books, payments: [Payment], today: time.Date) -> List<Receipt> {
+  list = payments.filter(payment => payment.date == today)
+  floor = if list.all(payment => not payment.is_optional) { 0 } else { books.policy.cushion }
+  lowest = lowest_with(books.receipts.map(at_worst), books, payments, today)
+  if list.is_empty() or lowest >= floor { return [] }
+
+  day(0).through(today).filter(date => date != today).flat_map(date => {
+    books.receipts.filter(each => {
+      worst = at_worst(each)
+      each.date == date and (worst.date > today or worst.amount < each.amount)
+    })
+  })
+}
+
 pub fn owed_after(books: Books, payments: [Payment], at: Size, today: time.Date) -> Money {
   var owed: Money = books.bills[at].amount
   for payment in payments {

@@ -6,11 +6,12 @@
 //     for week in Plan(books).weeks { … }
 
 import time { Date }
-import ./books { Books, Money, Obligation }
+import ./books { Books, Money, Obligation, Receipt }
 import ./cash { Forecast, Low }
 import ./debts { Debts, is_stopped, owed_on, would_stop }
 import ./ledger { Ledger, Payment }
 import ./planner
+import ./risk { WorstCase, lists_counted }
 import ./terms { Price, Terms, is_charged, lost_discount }
 
 // The weightiest reason why a payment can't wait another week.
@@ -34,6 +35,7 @@ pub data Stop { supplier: Size, cost: Money }
 pub data Week {
   date: Date,
   payments: List<Listed>,
+  counts_on: List<Receipt> = [],  // If one of these hasn't come in full, plan again before paying.
   deferrals: List<Deferral>,
   stops: List<Stop>,
   balance: Money,  // At the end of the payment day.
@@ -90,6 +92,7 @@ pub spec fn is_week_of(chosen: Ledger, number: Int, week: Week) -> Bool {
     and week.balance.units == ledger.cents_on(chosen.books, chosen.payments, week.date)
     and lists_payments(chosen.payments, owed, week.date, week.payments)
     and gives_reasons(chosen.books, owed, week.date, week.payments)
+    and lists_counted(chosen.books, chosen.payments, week.date, week.counts_on)
     and lists_deferrals(chosen.books, owed, week.date, week.deferrals)
     and lists_stops(chosen.books, owed, week.date, week.stops)
 }
@@ -165,9 +168,10 @@ pub fn Plan.new(books: Books) -> Plan {
 
   chosen = planner.choose(books)
   forecast = ledger.forecast_with(books, chosen.payments)
+  worst = WorstCase(books)
   Plan {
     ledger: chosen,
-    weeks: list_weeks(chosen, forecast),
+    weeks: list_weeks(chosen, forecast, worst),
     shortfalls: find_shortfalls(chosen, forecast),
     low: forecast.lowest_from(books.policy.start),
   }
@@ -187,8 +191,8 @@ spec fn projects(forecast: Forecast, chosen: Ledger) -> Bool {
 }
 
 // The lists are worked out from the ledger alone, so they show what the payments really lead to.
-fn list_weeks(chosen: Ledger, forecast: Forecast) -> List<Week> {
-  proved require projects(forecast, chosen)
+fn list_weeks(chosen: Ledger, forecast: Forecast, worst: WorstCase) -> List<Week> {
+  proved require projects(forecast, chosen), identical(worst.books, chosen.books)
   claim result.size == chosen.books.policy.weeks
   claim every number, week in result { is_week_of(chosen, number, week) }
   claim result.flat_map(week => payments_in(week.payments)) == chosen.payments
@@ -198,7 +202,7 @@ fn list_weeks(chosen: Ledger, forecast: Forecast) -> List<Week> {
     invariant weeks.flat_map(week => payments_in(week.payments))
       == paid_before(chosen.books.policy.start, chosen.payments, number)
 
-    week = list_week(chosen, forecast, number)
+    week = list_week(chosen, forecast, worst, number)
     proof one_week_more(chosen.books, chosen.payments, number, week.date)
     weeks.push(week)
   }
@@ -228,14 +232,15 @@ proof fn one_week_more(books: Books, payments: [Payment], week: Int, date: Date)
   }
 }
 
-fn list_week(chosen: Ledger, forecast: Forecast, week: Int) -> Week {
-  proved require projects(forecast, chosen)
+fn list_week(chosen: Ledger, forecast: Forecast, worst: WorstCase, week: Int) -> Week {
+  proved require projects(forecast, chosen), identical(worst.books, chosen.books)
   claim is_week_of(chosen, week, result)
 
   debts = Debts(chosen.books, chosen.payments, week)
   Week {
     date: debts.date,
     payments: list_payments(debts, chosen.payments),
+    counts_on: worst.counted_on(chosen.payments, debts.date),
     deferrals: list_deferrals(debts),
     stops: list_stops(debts),
     balance: forecast.balance_on(debts.date),

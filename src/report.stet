@@ -79,6 +79,10 @@ fn summary(plan: Plan) -> Text {
 fn week_section(books: Books, week: Week) -> Text {
   total = week.payments.sum(listed => listed.payment.amount)
   var text = "{week.date}: pay {money(total)}, and end the day with {money(week.balance)}\n"
+  for receipt in week.counts_on {
+    line = "Counts on {receipt.name}: {money(receipt.amount)}, expected {receipt.date}"
+    text += indented([[line]], [])
+  }
 
   payments = week.payments.map(listed => {
     payment = listed.payment
