@@ -6,6 +6,7 @@ import ./src/books
 import ./src/cash
 import ./src/ledger
 import ./src/plan
+import ./src/risk
 import ./src/terms
 
 // What the bookkeeper supplies.
@@ -27,6 +28,7 @@ pub type Deferral = plan.Deferral
 pub type Price = terms.Price
 pub type Stop = plan.Stop
 pub type Shortfall = plan.Shortfall
+pub type Risk = risk.Risk
 pub type Low = cash.Low
 pub type Ledger = ledger.Ledger
 pub type Payment = ledger.Payment

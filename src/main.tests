@@ -163,10 +163,15 @@ fn expected_warnings(client: Books, payments: [Payment]) -> List<Text> {
   var lines = List<Text>()
   for due in client.obligations {
     balance = model.balances(client, [], due.date)[0]
-    if balance >= 0 { continue }
+    worst = model.balances_with(client.receipts.map(model.at_worst), client, [], due.date)[0]
     kind = if due.is_payroll { "Payroll" } else { "A fixed obligation" }
-    missing = (-balance).text().with_commas()
-    lines.push("{kind} can't be met on {due.date} ({due.name}): cash is {missing} short.")
+    if balance < 0 {
+      missing = (-balance).text().with_commas()
+      lines.push("{kind} can't be met on {due.date} ({due.name}): cash is {missing} short.")
+    } else if worst < 0 {
+      missing = (-worst).text().with_commas()
+      lines.push("{kind} is at risk on {due.date} ({due.name}): cash could be {missing} short.")
+    }
   }
 
   weeks = List.filled_by(client.policy.weeks, week => week)
@@ -192,7 +197,7 @@ fn expected_warnings(client: Books, payments: [Payment]) -> List<Text> {
   lines
 }
 
-test "whatever is printed, every shortfall, essential stop and overlong wait gets a warning" (
+test "whatever is printed, every shortfall, risk, essential stop and overlong wait gets a warning" (
   seed: u64,
   bill_count: BillCount,
 ) with scenarios {

@@ -11,7 +11,7 @@ import ./cash { Forecast, Low }
 import ./debts { Debts, is_stopped, owed_on, would_stop }
 import ./ledger { Ledger, Payment }
 import ./planner
-import ./risk { WorstCase, lists_counted }
+import ./risk { Risk, WorstCase, lists_counted, lists_risks }
 import ./terms { Price, Terms, is_charged, lost_discount }
 
 // The weightiest reason why a payment can't wait another week.
@@ -48,6 +48,7 @@ pub type Plan {
   pub readonly ledger: Ledger,
   pub readonly weeks: List<Week>,
   pub readonly shortfalls: List<Shortfall>,
+  pub readonly risks: List<Risk>,
   pub readonly low: Low,
 }
   claim @weeks.size == @ledger.books.policy.weeks
@@ -63,6 +64,7 @@ pub type Plan {
   }
 
   claim every shortfall in @shortfalls { is_short(@ledger.books, shortfall) }
+  claim lists_risks(@ledger.books, @risks)
 
   claim @low.date >= @ledger.books.policy.start
     and @low.balance.units == ledger.cents_on(@ledger.books, @ledger.payments, @low.date)
@@ -173,6 +175,7 @@ pub fn Plan.new(books: Books) -> Plan {
     ledger: chosen,
     weeks: list_weeks(chosen, forecast, worst),
     shortfalls: find_shortfalls(chosen, forecast),
+    risks: worst.risks(),
     low: forecast.lowest_from(books.policy.start),
   }
 }

@@ -1,8 +1,9 @@
 // Writes a plan for the bookkeeper to read.
 
 import unicode { Align }
-import ./books { Books, Money }
+import ./books { Books, Money, Obligation }
 import ./plan { Plan, Shortfall, Week }
+import ./risk { Risk }
 
 pub fn text_of(plan: Plan) -> Text {
   var sections: List<Text> = [summary(plan)]
@@ -18,11 +19,13 @@ pub fn text_of(plan: Plan) -> Text {
 
 // What the plan couldn't protect, with the worst first.
 pub fn warnings(plan: Plan) -> List<Text> {
-  claim result.size >= plan.shortfalls.size
+  claim result.size >= plan.shortfalls.size + plan.risks.size
   claim every at, shortfall in plan.shortfalls { result[at] == shortfall_line(shortfall) }
+  claim every at, risk in plan.risks { result[plan.shortfalls.size + at] == risk_line(risk) }
 
   books = plan.ledger.books
   var lines = plan.shortfalls.map(shortfall => shortfall_line(shortfall))
+  lines.append(plan.risks.map(risk => risk_line(risk)))
   if plan.low.balance < books.policy.cushion {
     lines.push("Cash falls below the cushion, to {money(plan.low.balance)} on {plan.low.date}.")
   }
@@ -51,8 +54,17 @@ pub fn warnings(plan: Plan) -> List<Text> {
 
 fn shortfall_line(shortfall: Shortfall) -> Text {
   due = shortfall.obligation
-  kind = if due.is_payroll { "Payroll" } else { "A fixed obligation" }
-  "{kind} can't be met on {due.date} ({due.name}): cash is {money(shortfall.missing)} short."
+  "{kind_of(due)} can't be met on {due.date} ({due.name}): cash is {money(shortfall.missing)} short."
+}
+
+fn risk_line(risk: Risk) -> Text {
+  due = risk.obligation
+  missing = money(risk.missing)
+  "{kind_of(due)} is at risk on {due.date} ({due.name}): cash could be {missing} short."
+}
+
+fn kind_of(due: Obligation) -> Text {
+  if due.is_payroll { "Payroll" } else { "A fixed obligation" }
 }
 
 fn summary(plan: Plan) -> Text {

@@ -1,7 +1,7 @@
 // What depends on doubtful receipts.
 
 import time { Date }
-import ./books { Books, Receipt }
+import ./books { Books, Money, Obligation, Receipt }
 import ./cash { Forecast, worst_cents_before_bills }
 import ./ledger { Payment, cents_paid, cents_to_keep }
 
@@ -61,4 +61,41 @@ pub fn WorstCase.counted_on(self, payments: [Payment], today: Date) -> List<Rece
 
   receipts.sort_by(receipt => receipt.date)
   receipts
+}
+
+// An obligation that can be met as expected, and what could be missing at the end of its day.
+pub data Risk { obligation: Obligation, missing: Money }
+
+pub spec fn is_at_risk(books: Books, due: Obligation) -> Bool {
+  cash.cents_before_bills(books, due.date) >= 0 and worst_cents_before_bills(books, due.date) < 0
+}
+
+pub spec fn lists_risks(books: Books, list: [Risk]) -> Bool {
+  list.map(risk => risk.obligation)
+      == books.obligations.sorted_by(due => due.date).filter(due => is_at_risk(books, due))
+    and every risk in list {
+      risk.missing.units == -worst_cents_before_bills(books, risk.obligation.date)
+    }
+}
+
+// The obligations that are at risk, by date and then as entered.
+pub fn WorstCase.risks(self) -> List<Risk> {
+  claim lists_risks(@books, result)
+
+  expected = Forecast(@books, [])
+  var by_date = Map<Date, Money?>(), risks = List<Risk>()
+  for obligation in @books.obligations.sorted_by(due => due.date) {
+    date = obligation.date
+    if by_date.get_or_insert_by(date, () => @missing_on(date, expected)) is some(missing) {
+      risks.push(Risk { obligation, missing })
+    }
+  }
+
+  risks
+}
+
+// What could be missing at the end of a day that isn't expected to end overdrawn.
+fn WorstCase.missing_on(self, date: Date, expected: Forecast) -> Money? {
+  balance = @forecast.balance_on(date)
+  if balance < 0 and expected.balance_on(date) >= 0 { -balance } else { none }
 }

@@ -30,6 +30,23 @@ test "those that may be missing are listed by date, and then as entered" {
   expect counted.map(receipt => receipt.name) == ["R1", "R0", "R2"]
 }
 
+test "an obligation is at risk only if it's met as expected and overdrawn at the worst" {
+  var books = books_of([], cash: 100)
+  hope_for(edit books, 500, on: 1, latest: 60, at_least: 400)
+  payroll(edit books, 200, on: 59)
+  payroll(edit books, 100, on: 2)  // This leaves nothing at the worst, but it's met.
+  payroll(edit books, 0.01, on: 3)
+  payroll(edit books, 99.99, on: 59)
+  payroll(edit books, 100, on: 60)  // The receipt is just in time for this.
+  payroll(edit books, 100, on: 61)
+  payroll(edit books, 0.01, on: 62)  // This can't be met even as expected.
+  expected: List<(Size, Money)> = [(2, 0.01), (0, 300), (3, 300), (5, 100)]
+  plan = Plan(books)
+  expect plan.risks
+    == expected.map(((at, missing)) => Risk { obligation: books.obligations[at], missing })
+  expect plan.shortfalls.map(shortfall => shortfall.obligation) == [books.obligations[6]]
+}
+
 fn any_books(edit rng: random.Rng) -> Books {
   var books = model.random_books(edit rng, bills: 5, step: 1, has_partial: true)
   model.add_doubts(edit books, edit rng, 5)
