@@ -317,3 +317,264 @@ fn row_of(client: Books, at: Size, figures: [Money]) -> List<Text> {
   bill = client.bills[at]
   [client.suppliers[bill.supplier].name, bill.invoice] + figures.map(figure => figure.text())
 }
+
+// Runs the command on these rows. Only the receipts come with their heading.
+fn run_on_rows(
+  options: Str,
+  supplier_rows: [Text],
+  bill_rows: [Text],
+  receipt_rows: [Text],
+  obligation_rows: [Text],
+) -> CommandResult {
+  write_sheet("suppliers", suppliers, supplier_rows)
+  write_sheet("bills", bills, bill_rows)
+  write_sheet("receipts", receipt_rows[0], receipt_rows[1..])
+  write_sheet("obligations", obligations, obligation_rows)
+  run_command("in --start 2027-01-08 {options}")
+}
+
+test "a bill waits for a receipt that payroll needs, and its list counts on it" with scenarios {
+  with_example(() => {
+    run = run_on_rows(
+      "--cash 6000.00 --cushion 500.00 --weeks 2",
+      ["Oven Repair,30,0.00,0,0.00,0.00,,,0.00,no,no"],
+      ["Oven Repair,1094,2026-11-29,2026-12-29,1500.00,no"],
+      ["name,date,amount,latest,at_least", "Hotel,2027-01-12,4000.00,2027-01-26,"],
+      ["Wages,2027-01-15,5000.00,yes"],
+    )
+
+    expect run.exit_code == 0
+    expect run.stdout == """
+      Plan for 2 weeks from 2027-01-08
+        Lowest cash                  3,500.00 on 2027-01-15
+        Cushion                      500.00
+        Payrolls listed              up to 2027-01-15
+        Doubtful receipts            1, for 4,000.00
+        Cost of deferrals and stops  0.00
+
+      2027-01-08: pay 0.00, and end the day with 6,000.00
+        Defer        Invoice    Amount  Lost discount  Late fee  Interest  Price  Days late
+        Oven Repair  1094     1,500.00              -         -         -      -         17
+
+      2027-01-15: pay 1,500.00, and end the day with 3,500.00
+        Counts on Hotel: 4,000.00, expected 2027-01-12
+        Pay          Invoice    Amount  Discount  Still owed  Why
+        Oven Repair  1094     1,500.00         -           -  is due
+
+      Every bill, as of 2027-01-22
+        Supplier     Invoice    Billed      Paid  Discount  Deferred  Price
+        Oven Repair  1094     1,500.00  1,500.00         -         -      -
+        Total                 1,500.00  1,500.00         -         -      -
+
+      """
+  })
+}
+
+test "the same bill is paid at once if the receipt is certain" with scenarios {
+  with_example(() => {
+    run = run_on_rows(
+      "--cash 6000.00 --cushion 500.00 --weeks 2 --csv payments",
+      ["Oven Repair,30,0.00,0,0.00,0.00,,,0.00,no,no"],
+      ["Oven Repair,1094,2026-11-29,2026-12-29,1500.00,no"],
+      ["name,date,amount", "Hotel,2027-01-12,4000.00"],
+      ["Wages,2027-01-15,5000.00,yes"],
+    )
+
+    expect run.exit_code == 0
+    expect run.stdout == """
+      date,supplier,invoice,amount,discount,still_owed,reason,uses_cushion,counts_on_receipts
+      2027-01-08,Oven Repair,1094,1500.00,0.00,0.00,due,false,false
+
+      """
+  })
+}
+
+test "a receipt that may come short is spent only as far as it's sure" with scenarios {
+  with_example(() => {
+    run = run_on_rows(
+      "--cash 3000.00 --cushion 500.00 --weeks 3 --csv payments",
+      ["Power,30,0.00,0,0.00,3.00,,,0.00,no,yes"],
+      ["Power,DEC,2026-11-29,2026-12-29,1800.00,no"],
+      [
+        "name,date,amount,latest,at_least",
+        "Shop takings,2027-01-11,2000.00,,1200.00",
+        "Loan,2027-01-22,5000.00,,",
+      ],
+      ["Wages,2027-01-14,3000.00,yes"],
+    )
+
+    expect run.exit_code == 0
+    expect run.stdout == """
+      date,supplier,invoice,amount,discount,still_owed,reason,uses_cushion,counts_on_receipts
+      2027-01-08,Power,DEC,700.00,0.00,1100.00,late_charges,false,false
+      2027-01-15,Power,DEC,800.00,0.00,300.00,late_charges,false,true
+      2027-01-22,Power,DEC,300.00,0.00,0.00,late_charges,false,false
+
+      """
+  })
+}
+
+test "an essential payment is from the cushion while a refund may never come" with scenarios {
+  with_example(() => {
+    run = run_on_rows(
+      "--cash 4300.00 --cushion 500.00 --weeks 3",
+      ["Mill,30,0.00,0,0.00,0.00,,10,2500.00,yes,no"],
+      ["Mill,M-1,2026-12-04,2027-01-03,1000.00,no"],
+      ["name,date,amount,latest,at_least", "Hotel,2027-01-15,3000.00,2027-01-29,"],
+      ["Wages,2027-01-15,5000.00,yes"],
+    )
+
+    expect run.exit_code == 0
+    expect run.stdout == """
+      Plan for 3 weeks from 2027-01-08
+        Lowest cash                  1,300.00 on 2027-01-22
+        Cushion                      500.00
+        Payrolls listed              up to 2027-01-15
+        Doubtful receipts            1, for 3,000.00
+        Cost of deferrals and stops  5,000.00
+
+      Warnings
+        Payroll is at risk on 2027-01-15 (Wages): cash could be 700.00 short.
+        Mill is essential, and won't deliver for 2 weeks, first on 2027-01-08.
+
+      2027-01-08: pay 0.00, and end the day with 4,300.00
+        Defer  Invoice    Amount  Lost discount  Late fee  Interest  Price  Days late
+        Mill   M-1      1,000.00              -         -         -      -         12
+        No deliveries     Price
+        Mill           2,500.00
+
+      2027-01-15: pay 0.00, and end the day with 2,300.00
+        Defer  Invoice    Amount  Lost discount  Late fee  Interest  Price  Days late
+        Mill   M-1      1,000.00              -         -         -      -         19
+        No deliveries     Price
+        Mill           2,500.00
+
+      2027-01-22: pay 1,000.00, and end the day with 1,300.00
+        Counts on Hotel: 3,000.00, expected 2027-01-15
+        Pay   Invoice    Amount  Discount  Still owed  Why
+        Mill  M-1      1,000.00         -           -  keeps deliveries coming
+
+      Every bill, as of 2027-01-29
+        Supplier  Invoice    Billed      Paid  Discount  Deferred  Price
+        Mill      M-1      1,000.00  1,000.00         -         -      -
+        Total              1,000.00  1,000.00         -         -      -
+
+      """
+  })
+}
+
+test "an essential supplier stops sooner than put payroll at more risk" with scenarios {
+  with_example(() => {
+    run = run_on_rows(
+      "--cash 6000.00 --cushion 500.00 --weeks 2 --csv payments",
+      ["Mill,30,0.00,0,0.00,0.00,,10,2500.00,yes,no", "Windows,30,0.00,0,0.00,0.00,,,0.00,no,no"],
+      ["Mill,M-1,2026-12-04,2027-01-03,800.00,no", "Windows,W-1,2026-12-04,2027-01-03,100.00,no"],
+      ["name,date,amount,latest,at_least", "Tax refund,2027-01-12,4000.00,,0.00"],
+      ["Wages,2027-01-14,5000.00,yes"],
+    )
+
+    expect run.exit_code == 0
+    expect run.stdout == """
+      date,supplier,invoice,amount,discount,still_owed,reason,uses_cushion,counts_on_receipts
+      2027-01-08,Mill,M-1,800.00,0.00,0.00,deliveries,true,false
+      2027-01-15,Windows,W-1,100.00,0.00,0.00,due,false,true
+
+      """
+  })
+}
+
+test "obligations at risk are listed after those that can't be met" with scenarios {
+  with_example(() => {
+    run = run_on_rows(
+      "--cash 1000.00 --cushion 500.00 --weeks 1",
+      ["Oven Repair,30,0.00,0,0.00,0.00,,,0.00,no,no"],
+      ["Oven Repair,1094,2026-11-29,2026-12-29,1500.00,no"],
+      ["name,date,amount,latest,at_least", "Hotel,2027-01-11,2000.00,2027-01-18,1500.00"],
+      ["Rent,2027-01-13,2500.00,no", "Wages,2027-01-20,1000.00,yes"],
+    )
+
+    expect run.exit_code == 1
+    expect run.stdout == """
+      Plan for 1 week from 2027-01-08
+        Lowest cash                  -500.00 on 2027-01-20
+        Cushion                      500.00
+        Payrolls listed              up to 2027-01-20
+        Doubtful receipts            1, for 2,000.00
+        Cost of deferrals and stops  0.00
+
+      Warnings
+        Payroll can't be met on 2027-01-20 (Wages): cash is 500.00 short.
+        A fixed obligation is at risk on 2027-01-13 (Rent): cash could be 1,500.00 short.
+        Cash falls below the cushion, to -500.00 on 2027-01-20.
+
+      2027-01-08: pay 0.00, and end the day with 1,000.00
+        Defer        Invoice    Amount  Lost discount  Late fee  Interest  Price  Days late
+        Oven Repair  1094     1,500.00              -         -         -      -         17
+
+      Every bill, as of 2027-01-15
+        Supplier     Invoice    Billed  Paid  Discount  Deferred  Price
+        Oven Repair  1094     1,500.00     -         -  1,500.00      -
+        Total                 1,500.00     -         -  1,500.00      -
+
+      """
+  })
+}
+
+test "a list counts only on earlier receipts that may still be missing" with scenarios {
+  with_example(() => {
+    run = run_on_rows(
+      "--cash 500.00 --cushion 500.00 --weeks 2",
+      ["Oven Repair,30,0.00,0,0.00,0.00,,,0.00,no,no"],
+      ["Oven Repair,1094,2026-11-29,2026-12-29,1500.00,no"],
+      [
+        "name,date,amount,latest,at_least",
+        "Hotel,2027-01-13,600.00,2027-01-16,",
+        "School,2027-01-10,500.00,2027-01-15,",
+        "Shop takings,2027-01-11,400.00,,300.00",
+        "Cafe,2027-01-15,900.00,2027-01-22,",
+        "Sublet,2027-01-12,100.00,2027-01-12,100.00",
+      ],
+      [],
+    )
+
+    expect run.exit_code == 0
+    expect run.stdout == """
+      Plan for 2 weeks from 2027-01-08
+        Lowest cash                  500.00 on 2027-01-08
+        Cushion                      500.00
+        Payrolls listed              none
+        Doubtful receipts            4, for 2,400.00
+        Cost of deferrals and stops  0.00
+
+      2027-01-08: pay 0.00, and end the day with 500.00
+        Defer        Invoice    Amount  Lost discount  Late fee  Interest  Price  Days late
+        Oven Repair  1094     1,500.00              -         -         -      -         17
+
+      2027-01-15: pay 1,500.00, and end the day with 1,500.00
+        Counts on Shop takings: 400.00, expected 2027-01-11
+        Counts on Hotel: 600.00, expected 2027-01-13
+        Pay          Invoice    Amount  Discount  Still owed  Why
+        Oven Repair  1094     1,500.00         -           -  is due
+
+      Every bill, as of 2027-01-22
+        Supplier     Invoice    Billed      Paid  Discount  Deferred  Price
+        Oven Repair  1094     1,500.00  1,500.00         -         -      -
+        Total                 1,500.00  1,500.00         -         -      -
+
+      """
+  })
+}
+
+test "a receipt whose latest is before its date is refused" with scenarios {
+  with_example(() => {
+    run = run_on_rows(
+      "--cash 6000.00 --cushion 500.00 --weeks 2",
+      ["Oven Repair,30,0.00,0,0.00,0.00,,,0.00,no,no"],
+      ["Oven Repair,1094,2026-11-29,2026-12-29,1500.00,no"],
+      ["name,date,amount,latest", "Hotel,2027-01-12,4000.00,2027-01-11"],
+      ["Wages,2027-01-15,5000.00,yes"],
+    )
+
+    expect run == refusal("receipts.csv: this receipt's latest is before its date, on line 2")
+  })
+}
