@@ -20,9 +20,8 @@ pub spec fn worst_cents_before_bills(books: Books, date: Date) -> Int {
 
 // The same, with every receipt at its worst but those that are dated before today.
 pub spec fn safe_cents_before_bills(books: Books, today: Date, date: Date) -> Int {
-  cents_without_receipts(books, date) + books.receipts.sum(receipt => {
-    if receipt.date < today { expected_by(receipt, date) } else { worst_by(receipt, date) }
-  })
+  cents_without_receipts(books, date)
+    + books.receipts.sum(receipt => relied_on(receipt, today, date))
 }
 
 pub spec fn cents_without_receipts(books: Books, date: Date) -> Int {
@@ -37,6 +36,10 @@ pub spec fn expected_by(receipt: Receipt, date: Date) -> Int {
 pub spec fn worst_by(receipt: Receipt, date: Date) -> Int {
   least = receipt.at_least else receipt.amount
   if (receipt.latest else receipt.date) <= date { least.units } else { 0 }
+}
+
+pub spec fn relied_on(receipt: Receipt, today: Date, date: Date) -> Int {
+  if receipt.date < today { expected_by(receipt, date) } else { worst_by(receipt, date) }
 }
 
 pub spec fn cents_by(movements: [Movement], date: Date) -> Int {
@@ -60,7 +63,9 @@ pub fn Forecast.new(books: Books, others: [Movement]) -> Forecast {
 
   incoming = books.receipts.map(receipt => Movement { date: receipt.date, amount: receipt.amount })
   outgoing = books.obligations.map(due => Movement { date: due.date, amount: -due.amount })
-  Forecast { opening: books.policy.cash, movements: [] }.plus(incoming + outgoing + others)
+  var movements = incoming + outgoing + others
+  movements.sort_by(movement => movement.date)
+  Forecast { opening: books.policy.cash, movements }
 }
 
 pub fn Forecast.plus(self, others: [Movement]) -> Forecast {
@@ -82,7 +87,12 @@ pub fn setbacks(books: Books, today: Date) -> List<Movement> {
   }
 
   var movements = List<Movement>()
-  for receipt in books.receipts {
+  for done, receipt in books.receipts {
+    invariant every date: Date {
+      books.receipts[..done].sum(each => expected_by(each, date)) + cents_by(movements, date)
+        == books.receipts[..done].sum(each => relied_on(each, today, date))
+    }
+
     if not receipt.is_doubtful() or receipt.date < today { continue }
     movements.push(Movement { date: receipt.date, amount: -receipt.amount })
     movements.push(Movement { date: receipt.worst_date(), amount: receipt.worst_amount() })

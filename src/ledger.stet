@@ -56,13 +56,18 @@ pub spec fn cents_to_keep(books: Books, payment: Payment) -> Int {
   if payment.is_optional { books.policy.cushion.units } else { 0 }
 }
 
-// Whether today's safe cash is enough for each payment that's been made by then.
-pub spec fn is_safe_on(books: Books, payments: [Payment], today: Date) -> Bool {
-  every payment in payments {
-    every date: Date {
-      if payment.date <= today <= date {
-        safe_cents_on(books, payments, today, date) >= cents_to_keep(books, payment)
-      }
+// Whether today's safe cash is at least this many cents.
+pub spec fn keeps(books: Books, payments: [Payment], today: Date, cents: Int) -> Bool {
+  every date: Date {
+    if date >= today { safe_cents_on(books, payments, today, date) >= cents }
+  }
+}
+
+// Whether a payment has the safe cash that it needs, on its own payment day and each later one.
+pub spec fn is_safe(books: Books, payments: [Payment], payment: Payment) -> Bool {
+  every today: Date {
+    if is_payment_day(books, today) and today >= payment.date {
+      keeps(books, payments, today, cents_to_keep(books, payment))
     }
   }
 }
@@ -162,9 +167,7 @@ pub type Ledger {
 
   claim every payment in @payments { payment.is_optional or is_needed(@books, @payments, payment) }
 
-  claim every today: Date {
-    if is_payment_day(@books, today) { is_safe_on(@books, @payments, today) }
-  }
+  claim every payment in @payments { is_safe(@books, @payments, payment) }
 
   // Whatever is paid, the account can still meet every later payroll and obligation.
   claim every payment in @payments {
@@ -202,14 +205,39 @@ pub fn Ledger.new(take books: Books, take payments: List<Payment>) -> Ledger fai
     }
   }
 
+  prove every payment in payments { is_safe(books, payments, payment) }
+  prove every payment in payments {
+    every date: Date {
+      if date >= payment.date {
+        cents_on(books, payments, date) >= cents_to_keep(books, payment)
+      }
+    }
+  } by {
+    safe_as_expected(books, payments, payment, date)
+  }
+
   if not needless(books, payments).is_empty() { fail Breach.not_needed }
   Ledger { books, payments, outcomes }
 }
 
 // Whether safe cash is at least the floor on each payment day from the first one on.
 fn has_safe_cash(books: Books, payments: [Payment], first: Date, floor: Money) -> Bool {
+  claim every today: Date {
+    if result and is_payment_day(books, today) and today >= first {
+      keeps(books, payments, today, floor.units)
+    }
+  }
+
   expected = Forecast(books, [])
   for week in 0..books.policy.weeks {
+    invariant every day: Date {
+      if is_payment_day(books, day)
+          and day >= first
+          and time.days_between(books.policy.start, day) < 7 * week {
+        keeps(books, payments, day, floor.units)
+      }
+    }
+
     today = books.policy.pay_day(week)
     if today < first { continue }
     low = expected.plus(cash.setbacks(books, today)).lowest_from(today)
@@ -217,6 +245,26 @@ fn has_safe_cash(books: Books, payments: [Payment], first: Date, floor: Money) -
   }
 
   true
+}
+
+// A day's expected balance is no less than the safe cash on the last day that anyone was paid.
+proof fn safe_as_expected(books: Books, payments: [Payment], payment: Payment, date: Date) {
+  require every each in payments { is_allowed(books, each) }
+  require payments.has(payment), is_safe(books, payments, payment)
+
+  claim if date >= payment.date {
+    cents_on(books, payments, date) >= cents_to_keep(books, payment)
+  }
+
+  if payments.filter(each => each.date <= date).max_by(each => each.date) is some(last) {
+    prove cents_paid(payments, last.date) == cents_paid(payments, date)
+    prove cash.safe_cents_before_bills(books, last.date, date)
+      <= cash.cents_before_bills(books, date)
+    prove is_payment_day(books, last.date)
+    prove if date >= payment.date {
+      safe_cents_on(books, payments, last.date, date) >= cents_to_keep(books, payment)
+    }
+  }
 }
 
 pub fn paid_by(payments: [Payment], date: Date) -> Money {

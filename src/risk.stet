@@ -66,13 +66,12 @@ pub fn WorstCase.counted_on(self, payments: [Payment], today: Date) -> List<Rece
 // An obligation that can be met as expected, and what could be missing at the end of its day.
 pub data Risk { obligation: Obligation, missing: Money }
 
-pub spec fn is_at_risk(books: Books, due: Obligation) -> Bool {
-  cash.cents_before_bills(books, due.date) >= 0 and worst_cents_before_bills(books, due.date) < 0
+pub spec fn is_at_risk(books: Books, date: Date) -> Bool {
+  cash.cents_before_bills(books, date) >= 0 and worst_cents_before_bills(books, date) < 0
 }
 
 pub spec fn lists_risks(books: Books, list: [Risk]) -> Bool {
-  list.map(risk => risk.obligation)
-      == books.obligations.sorted_by(due => due.date).filter(due => is_at_risk(books, due))
+  list.map(risk => risk.obligation) == by_date(books).filter(due => is_at_risk(books, due.date))
     and every risk in list {
       risk.missing.units == -worst_cents_before_bills(books, risk.obligation.date)
     }
@@ -83,10 +82,15 @@ pub fn WorstCase.risks(self) -> List<Risk> {
   claim lists_risks(@books, result)
 
   expected = Forecast(@books, [])
-  var by_date = Map<Date, Money?>(), risks = List<Risk>()
-  for obligation in @books.obligations.sorted_by(due => due.date) {
+  var days = Map<Date, Money?>(), risks = List<Risk>()
+  obligations = by_date(@books)
+  for done, obligation in obligations {
+    invariant every day, missing in days { could_be_missing(@books, day, missing) }
+    invariant risks.map(risk => risk.obligation)
+      == obligations[..done].filter(due => is_at_risk(@books, due.date))
+
     date = obligation.date
-    if by_date.get_or_insert_by(date, () => @missing_on(date, expected)) is some(missing) {
+    if days.get_or_insert_by(date, () => @missing_on(date, expected)) is some(missing) {
       risks.push(Risk { obligation, missing })
     }
   }
@@ -94,8 +98,25 @@ pub fn WorstCase.risks(self) -> List<Risk> {
   risks
 }
 
+fn by_date(books: Books) -> List<Obligation> {
+  claim is_permutation(result, books.obligations)
+
+  books.obligations.sorted_by(due => due.date)
+}
+
+spec fn could_be_missing(books: Books, date: Date, missing: Money?) -> Bool {
+  (missing is not none) == is_at_risk(books, date)
+    and if missing is some(amount) { amount.units == -worst_cents_before_bills(books, date) }
+}
+
 // What could be missing at the end of a day that isn't expected to end overdrawn.
 fn WorstCase.missing_on(self, date: Date, expected: Forecast) -> Money? {
+  proved require every day: Date {
+    expected.cents_on(day) == cash.cents_before_bills(@books, day)
+  }
+
+  claim could_be_missing(@books, date, result)
+
   balance = @forecast.balance_on(date)
   if balance < 0 and expected.balance_on(date) >= 0 { -balance } else { none }
 }
