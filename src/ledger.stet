@@ -261,9 +261,6 @@ proof fn safe_as_expected(books: Books, payments: [Payment], payment: Payment, d
     prove cash.safe_cents_before_bills(books, last.date, date)
       <= cash.cents_before_bills(books, date)
     prove is_payment_day(books, last.date)
-    prove if date >= payment.date {
-      safe_cents_on(books, payments, last.date, date) >= cents_to_keep(books, payment)
-    }
   }
 }
 
