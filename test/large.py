@@ -49,11 +49,17 @@ write("receipts", "name date amount", receipts)
 write("obligations", "name date amount payroll", payrolls)
 
 options = f"client --start {START} --cash {CASH} --cushion {CUSHION} --weeks {WEEKS} --csv payments"
-run = subprocess.run([os.environ["PROGRAM"]] + options.split(), capture_output=True, text=True)
-assert run.returncode == 0, run.stderr
-payments = list(csv.DictReader(io.StringIO(run.stdout)))
-assert len(payments) > BILLS // 4
 
+
+def plan():
+    run = subprocess.run([os.environ["PROGRAM"]] + options.split(), capture_output=True, text=True)
+    assert run.returncode == 0, run.stderr
+    rows = list(csv.DictReader(io.StringIO(run.stdout)))
+    assert len(rows) > BILLS // 4
+    return rows
+
+
+payments = plan()
 changes = Counter()
 for _, when, amount in receipts:
     changes[when] += amount
@@ -75,3 +81,24 @@ balance = CASH
 for when in sorted(changes):
     balance += changes[when]
     assert balance >= (CUSHION if str(when) >= first_optional else 0), (when, balance)
+
+# Now every receipt may be ten days late and a tenth short.
+doubtful = [row + [row[1] + timedelta(10), row[2] * 9 // 10] for row in receipts]
+write("receipts", "name date amount latest at_least", doubtful)
+payments = plan()
+for today in [day(7 * week) for week in range(WEEKS)]:
+    made = [payment for payment in payments if payment["date"] <= str(today)]
+    if not made:
+        continue
+
+    changes = Counter({today: -sum(Decimal(payment["amount"]) for payment in made)})
+    for _, when, amount, latest, at_least in doubtful:
+        changes.update({when: amount} if when < today else {latest: at_least})
+    for _, when, amount, _ in payrolls:
+        changes[when] -= amount
+
+    floor = CUSHION if any(payment["uses_cushion"] == "false" for payment in made) else 0
+    balance = CASH
+    for when in sorted(changes):
+        balance += changes[when]
+        assert when < today or balance >= floor, (today, when, balance)
