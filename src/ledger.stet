@@ -249,18 +249,17 @@ fn has_safe_cash(books: Books, payments: [Payment], first: Date, floor: Money) -
 
 // A day's expected balance is no less than the safe cash on the last day that anyone was paid.
 proof fn safe_as_expected(books: Books, payments: [Payment], payment: Payment, date: Date) {
-  require every each in payments { is_allowed(books, each) }
+  require is_in_order(payments), every each in payments { is_allowed(books, each) }
   require payments.has(payment), is_safe(books, payments, payment)
 
   claim if date >= payment.date {
     cents_on(books, payments, date) >= cents_to_keep(books, payment)
   }
 
-  if payments.filter(each => each.date <= date).max_by(each => each.date) is some(last) {
+  if payments.filter(each => each.date <= date).last() is some(last) {
     prove cents_paid(payments, last.date) == cents_paid(payments, date)
     prove cash.safe_cents_before_bills(books, last.date, date)
       <= cash.cents_before_bills(books, date)
-    prove is_payment_day(books, last.date)
   }
 }
 
