@@ -9,8 +9,7 @@ pay each week, and prices each deferral. Cash goes, in this order, to:
 4. whatever avoids the most in lost discounts, late fees, interest and stopped deliveries;
 5. any other bill, as it falls due.
 
-What can't be protected is listed in warnings at the top of the plan. NOTES.md has the open questions
-and the finer rules.
+What can't be protected is listed in warnings at the top of the plan. NOTES.md has the finer rules.
 
 ## The command
 
@@ -25,21 +24,48 @@ list, with the warnings on standard error.
 It exits with 1 if it printed a plan in which a payroll or another obligation can't be met, with 2 for
 bad input, and with 3 if standard output couldn't be written.
 
-The folder has four files, like those in [example/](example). Every column has to be there, and others
-are ignored. A column marked ? may have blank cells. Write dates as 2027-01-08, amounts as 1234.50,
-and yes or no for the rest.
+The folder has four files, like those in [example/](example). Every column but `latest` and
+`at_least` has to be there, and others are ignored. A column marked ? may have blank cells. Write
+dates as 2027-01-08, amounts as 1234.50, and yes or no for the rest.
 
 | File | Columns |
 |-|-|
 | suppliers.csv | `name`, `net_days`, `discount_percent`?, `discount_days`?, `late_fee`?, `monthly_interest_percent`?, `credit_limit`?, `stop_after_days`?, `stop_cost`?, `essential`?, `accepts_partial`? |
 | bills.csv | `supplier`, `invoice`, `issued`, `due`?, `amount`, `disputed`? |
-| receipts.csv | `name`, `date`, `amount` |
+| receipts.csv | `name`, `date`, `amount`, `latest`?, `at_least`? |
 | obligations.csv | `name`, `date`, `amount`, `payroll`? |
 
 A supplier stops delivering while it's owed more than `credit_limit`, or while a bill is more than
 `stop_after_days` past due. `stop_cost` is what a week of that costs the business. A blank `due` is
 `net_days` after `issued`. Give each payroll a row of its own, including the first one after the last
 payment day, since only those that are listed are protected.
+
+## Receipts that may come late or short
+
+`latest` is the last day that a receipt may come, by default its date. `at_least` is the least that
+will come, by default its amount, and may be 0. At its *worst*, a receipt brings `at_least` on
+`latest`, and it's *doubtful* if that isn't what's expected. The summary counts the doubtful ones.
+Check that row, since a column with a misspelled heading is ignored.
+
+Payments come out of *safe cash*. On a payment day, that's the lowest balance from then on, with its
+list and the earlier ones paid, taking receipts dated before that day as expected, and all others at
+their worst. Every payment needs safe cash of at least zero on its own payment day and each later
+one, and an optional payment needs the cushion. A payment that deliveries need is "from the cushion"
+if safe cash is below the cushion on any of those days. Printed balances, the lowest cash,
+obligations that can't be met and exit codes go by expected receipts.
+
+If every receipt at its worst would leave a list below the cushion (or below zero, if it's all from
+the cushion), it names the earlier receipts that may still be missing. In `--csv payments`, its rows
+have `counts_on_receipts` true.
+
+    Counts on Hotel: 4,000.00, expected 2027-01-12
+
+**Before you pay a list, check the receipts that it counts on. If one hasn't come in full, plan again
+before paying.** Start from that day's real cash. Give what's still to come a new date, and a
+`latest` or `at_least` if it's still in doubt.
+
+An obligation is *at risk*, and gets a warning, if it can be met as expected, but its day would end
+overdrawn with every receipt at its worst and no supplier paid.
 
 ## The library
 
@@ -64,9 +90,11 @@ fn main() {
 }
 ```
 
-That prints `2027-01-15: 980.00 takes the discount`. The planner (planner, search, moves and draft)
-only proposes payments. The ledger holds the rules, and every plan's payments pass through it. The
-weekly lists are worked out from the ledger alone.
+That prints `2027-01-15: 980.00 takes the discount`. A `Receipt` may have a `latest` and an
+`at_least`. Then check `week.counts_on` before paying, and `plan.risks` for obligations at risk.
+
+The planner (planner, search, moves and draft) only proposes payments. The ledger holds the rules,
+and every plan's payments pass through it. The weekly lists are worked out from the ledger alone.
 
 ## What's proved, and what isn't
 The proofs cover calls that return. That the program doesn't panic, and that it finishes, is only
@@ -76,7 +104,8 @@ tested.
 It's proved that for payments which pass it:
 - Projected cash is at least zero on the day of each payment and on every later day, after all of
   the listed payrolls and obligations.
-- It's at least the cushion on those days too, unless the payment is marked as using the cushion.
+- So is safe cash, on that payment day and each later one.
+- Both are at least the cushion on those days, unless the payment is marked as using the cushion.
 - A payment has that mark only if its supplier is essential, and would stop without it in a week
   when it delivers. Unless the payment takes a discount, that's its own week, and a supplier who
   accepts partial payments would stop for a cent less. This judges each payment with the others as
@@ -103,14 +132,21 @@ It's proved that for payments which pass it:
 - Each week lists just the suppliers who stop delivering, with their stop costs.
 - An obligation is listed as a shortfall just when the account is overdrawn at the end of its day.
   That much would be missing even if no supplier were paid.
+- Each list counts on just the receipts that the rule above gives. If those have come in full, and no
+  other does worse than its worst, paying it and the earlier lists never overdraws the account on
+  that day or later. If it has an optional payment, it keeps the cushion too. This says nothing of a
+  week with no payments.
+- Just the obligations that are at risk are listed as such, each with what could be missing.
 
-**Proved,** of the command: the list of warnings begins with a line for each shortfall. Once the
-books are read, it exits with 1 if there's a shortfall and with 0 if there's none, or with 3 if the
-output is lost.
+**Proved,** of the command: the list of warnings begins with a line for each shortfall, and then one
+for each obligation at risk. Once the books are read, it exits with 1 if there's a shortfall and with
+0 if there's none, or with 3 if the output is lost.
 
 **Only tested,** mostly on random books and against a separate day-by-day model:
-- That the planner's payments pass the check, and that one is marked as using the cushion only if it
-  does.
+- That the planner's payments pass the check, and that one is marked as using the cushion only if
+  safe cash is below it.
+- That books with no doubtful receipt are planned by their expected balances alone.
+- The order of the receipts that a list counts on, and of the obligations at risk.
 - That a payment's reason is the weightiest one, and that a bill which "is due" is. The plan's total
   cost.
 - Reading the CSV files, and which other items the books accept or refuse.
@@ -121,7 +157,7 @@ output is lost.
   - The tests try every plan on 1,500 small books, and find none that's better: 500 of whole bills,
     500 of a few cents that are split in every way, and 500 that are split in round amounts. Where
     deliveries need the cushion, they compare only the essential stops. On 300 more, no plan of whole
-    bills uses less of the cushion.
+    bills uses less of the cushion. The 500 of whole bills are tried with doubtful receipts too.
   - On books of up to 24 bills with no credit limits, deliveries and the waiting limit are kept when
     there's just cash enough for that with no discounts, or with all of them.
   - It can report a stop or an overlong wait that some other plan avoids, or use the cushion where
@@ -131,6 +167,6 @@ output is lost.
     200 to 1,000 bills, a much longer search has saved up to 6% more. Where cash barely meets the
     waiting limit, a plan has cost half as much again as another that met it.
 
-The same books always get the same plan. Over 13 weeks, 200 to 2,000 bills take 2 to 4 seconds, and
-20,000 take 30 to 40. Time grows with the weeks too: 200 bills have taken 13 seconds for 52 weeks,
-and 90 for 520.
+The same books always get the same plan. Over 13 weeks, 200 to 2,000 bills take 2 to 8 seconds, and
+20,000 take 30 to 60. Time grows with the weeks too: 200 bills have taken 13 seconds for 52 weeks,
+and 90 for 520. Over 520 weeks, 4,000 doubtful receipts add half a second, and 100,000 add 15 to 20.
