@@ -1,7 +1,11 @@
 # Notes
 
 ## Open questions about the spec
-None.
+- If there isn't cash for every promise, which should be kept? For now the plan breaks as few as it
+  can. So two small ones come before a large one, and one that can still be kept comes before one
+  that's already broken.
+- Should a promise that can't be kept still come ahead of the waiting limit and of any cost? For now it
+  does. Its bill is paid as soon as there's cash, and in part if its supplier accepts that.
 
 ## Rules that must always hold
 1. No supplier is paid with money that a coming payroll or other fixed obligation needs. Every
@@ -11,8 +15,9 @@ None.
 3. A disputed bill is never paid.
 4. A supplier who doesn't accept partial payments gets a whole bill at once, or nothing.
 5. For every bill, what's paid, the discount taken and what's deferred add up to it, to the cent.
-6. Cash goes first to keeping essential suppliers delivering, then to those who would wait beyond the
-   limit, and then to where it avoids the most cost. A stop or an overlong wait is always reported.
+6. Cash goes first to keeping essential suppliers delivering, then to promised bills, then to those who
+   would wait beyond the limit, and then to where it avoids the most cost. A stop or an overlong wait
+   is always reported.
 7. The price shown for a deferral is what the supplier's terms charge for it.
 8. A discount is taken only as the supplier's terms offer it.
 9. The weekly lists hold each of the plan's payments once, and no others.
@@ -23,8 +28,13 @@ None.
 12. Every obligation that's at risk is reported, and no other is called so.
 13. Books with no doubtful receipt get the plan that expected cash alone would give them. Allowing for
     doubt changes none of their payments.
+14. Every promise that falls before the plan ends is either kept or reported, and never both.
+15. Allowing for promises changes nothing in the plan for books that have none.
 
 ## Other rules
+- A promise doesn't outrank rules 1 to 4. A promised payment is optional, so it never uses the cushion,
+  and a disputed bill isn't paid even if it was promised. The promise is then reported as broken.
+- Once as few promises as possible are broken, each amount counts by how far past its promise it is.
 - The waiting limit outranks any cost, however large, but not the cushion. A bill that can't be paid
   within the limit without using the cushion waits longer, and the plan says so.
 - Late fees and interest aren't paid out of the plan's cash. They're the price of a deferral, and
@@ -42,8 +52,9 @@ None.
 - If an obligation would overdraw the account with no supplier paid, nobody is paid on or before that
   day. The plan never drops one obligation to meet another.
 - A payment from the cushion is made in the last week that deliveries allow, and is no larger than they
-  need. One that takes a discount may be sooner, and settles its whole bill. Its reason may then be
-  "takes the discount", though deliveries depend on it in a later week.
+  need, even if its bill was promised for sooner. One that takes a discount may be sooner, and settles
+  its whole bill. Its reason may then be "takes the discount" or "was promised", though deliveries
+  depend on it in a later week.
 - Use of the cushion is measured by how far each week's lowest balance is below it, added up over the
   weeks. Receipts are taken as they are for that week's safe cash. The last week takes in every later
   day, and so does one whose safe cash, with no supplier paid, is less than the next week's.
