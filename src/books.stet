@@ -45,6 +45,7 @@ pub data Bill {
   due: Date? = none,  // If it's none, the supplier's terms set it.
   amount: Amount,
   is_disputed: Bool = false,
+  promised: Date? = none,  // The day by which its supplier was told that it would be paid.
 }
 
 pub data Receipt {
@@ -69,20 +70,22 @@ pub data OpenBill {
   due: Date,
   amount: Amount,
   is_disputed: Bool,
+  promised: Date? = none,
 }
 
-pub table Problem  | message: Str {
-  blank_name       | "a supplier needs a name"
-  repeated_name    | "this supplier is listed twice"
-  unknown_supplier | "this bill's supplier isn't listed"
-  blank_invoice    | "a bill needs an invoice number"
-  repeated_invoice | "this invoice is listed twice for its supplier"
-  due_before_issue | "this bill is due before it was issued"
-  before_start     | "this is dated before the start: count it in the cash, or give it a new date"
-  date_too_late    | "that runs past the year 9999"
-  total_too_large  | "the amounts add up to more than {max_total}"
-  latest_too_early | "this receipt's latest is before its date"
-  least_too_large  | "this receipt's at_least is above its amount"
+pub table Problem   | message: Str {
+  blank_name        | "a supplier needs a name"
+  repeated_name     | "this supplier is listed twice"
+  unknown_supplier  | "this bill's supplier isn't listed"
+  blank_invoice     | "a bill needs an invoice number"
+  repeated_invoice  | "this invoice is listed twice for its supplier"
+  due_before_issue  | "this bill is due before it was issued"
+  before_start      | "this is dated before the start: count it in the cash, or give it a new date"
+  date_too_late     | "that runs past the year 9999"
+  total_too_large   | "the amounts add up to more than {max_total}"
+  latest_too_early  | "this receipt's latest is before its date"
+  least_too_large   | "this receipt's at_least is above its amount"
+  promise_too_early | "this bill is promised for before it was issued"
 }
 
 pub type Books {
@@ -150,6 +153,7 @@ pub fn Books.add_bill(edit self, bill: Bill) fails Problem {
       and added.amount == bill.amount
       and added.issued == bill.issued
       and added.is_disputed == bill.is_disputed
+      and added.promised == bill.promised
   }
 
   // It's held under the supplier that it names, who is the only one of that name.
@@ -186,6 +190,7 @@ pub fn Books.add_bill(edit self, bill: Bill) fails Problem {
     else bill.issued.plus_days(@suppliers[supplier].net_days)
     else fail Problem.date_too_late
   if due < bill.issued { fail Problem.due_before_issue }
+  if bill.promised is some(date) and date < bill.issued { fail Problem.promise_too_early }
 
   @count(bill.amount + @suppliers[supplier].late_fee)
   _ = @invoices.add(key)
@@ -196,6 +201,7 @@ pub fn Books.add_bill(edit self, bill: Bill) fails Problem {
     due,
     amount: bill.amount,
     is_disputed: bill.is_disputed,
+    promised: bill.promised,
   })
 }
 

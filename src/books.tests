@@ -11,6 +11,13 @@ test "a bill is due by its supplier's terms, unless it has a date of its own" {
   expect books.bills.map(bill => (bill.supplier, bill.due)) == [(1, day(9)), (1, day(-5))]
 }
 
+test "a bill may be promised for any day from its issue on, which doesn't move its due date" {
+  promised = day(each(-5, 0, 400))
+  var books = books_of([Supplier { name: "Mill" }])
+  books.add_bill(Bill { ..mill_bill(), promised })
+  expect books.bills[0].promised == promised and books.bills[0].due == day(25)
+}
+
 test "a supplier or an invoice can't be entered twice, however it's typed" {
   var books = books_of([Supplier { name: "Mill" }, Supplier { name: "Dairy" }])
   expect books.add_supplier(Supplier { name: "mill " }) fails :repeated_name
@@ -27,6 +34,7 @@ test "an item that makes no sense is refused, and changes nothing" {
   expect books.add_bill(Bill { ..mill_bill(), supplier: "Mil" }) fails :unknown_supplier
   expect books.add_bill(Bill { ..mill_bill(), invoice: "" }) fails :blank_invoice
   expect books.add_bill(Bill { ..mill_bill(), due: day(-6) }) fails :due_before_issue
+  expect books.add_bill(Bill { ..mill_bill(), promised: day(-6) }) fails :promise_too_early
   expect books.add_bill(Bill { ..mill_bill(), supplier: "Slow" }) fails :date_too_late
   expect receive(edit books, 5, on: -1) fails :before_start
   expect payroll(edit books, 5, on: -1) fails :before_start

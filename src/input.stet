@@ -1,6 +1,6 @@
 // Reads the books from CSV. Every column has to be there even if its cells are blank, so that a
-// misspelled heading such as "disputd" can't get a bill paid. Only a receipt's worst case may be
-// left out.
+// misspelled heading such as "disputd" can't get a bill paid. Only a bill's promise and a
+// receipt's worst case may be left out.
 
 import csv
 import time { Date }
@@ -38,12 +38,13 @@ data BillRow {
   due: Date?,
   amount: Amount,
   disputed: Bool?,
+  promised: Date?,
 }
 
 data ObligationRow { name: Text, date: Date, amount: Amount, payroll: Bool? }
 data ReceiptRow { name: Text, date: Date, amount: Amount, latest: Date?, at_least: Amount? }
 
-const optional_columns: [Str] = ["latest", "at_least"]
+const optional_columns: [Str] = ["promised", "latest", "at_least"]
 
 SupplierRow is csv.Csv
 BillRow is csv.Csv
@@ -126,6 +127,7 @@ fn bill_of(row: BillRow) -> Bill {
     due: row.due,
     amount: row.amount,
     is_disputed: row.disputed else false,
+    promised: row.promised,
   }
 }
 

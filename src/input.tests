@@ -43,6 +43,22 @@ test "a spreadsheet's export is read, with its own headings, extra columns and b
     == [("7", day(3), 1250, true), ("8", day(1), 300, false)]
 }
 
+const promise_header = "supplier,invoice,issued,due,amount,disputed,promised\n"
+
+test "a bill's promise may be given, blank or absent" {
+  rows = "Mill,1,2027-01-01,,5,,2027-01-20\nMill,2,2027-01-01,,5,, \n"
+  expect read(:bills, promise_header + rows).bills.map(bill => bill.promised) == [day(12), none]
+  expect read(:bills, bill_header + "Mill,1,2027-01-01,,5,\n").bills[0].promised is none
+}
+
+test "a promise that's before its bill's issue, or can't be read, is reported with its line" {
+  start = promise_header + "Mill,1,2027-01-01,,5,,2027-01-01\nMill,2,2027-01-01,,5,"
+  expect ["2026-12-31", "soon"].map(cell => complaint(:bills, "{start},{cell}\n")) == [
+    "bills.csv: this bill is promised for before it was issued, on line 3",
+    "bills.csv: promised: must be a date, such as 2026-01-02, on line 3",
+  ]
+}
+
 test "receipts and obligations are read" {
   expect read(:receipts, "name,date,amount\nSales,2027-01-09,5\n").receipts
     == [Receipt { name: "Sales", date: day(1), amount: 5 }]
