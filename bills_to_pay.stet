@@ -6,6 +6,7 @@ import ./src/books
 import ./src/cash
 import ./src/ledger
 import ./src/plan
+import ./src/promises
 import ./src/risk
 import ./src/terms
 
@@ -29,6 +30,7 @@ pub type Price = terms.Price
 pub type Stop = plan.Stop
 pub type Shortfall = plan.Shortfall
 pub type Risk = risk.Risk
+pub type BrokenPromise = promises.BrokenPromise
 pub type Low = cash.Low
 pub type Ledger = ledger.Ledger
 pub type Payment = ledger.Payment

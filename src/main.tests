@@ -14,6 +14,7 @@ const obligations: Str = embed "../example/obligations.csv"
 const example_plan: Str = embed "../example/plan.txt"
 
 const policy = "--start 2027-01-08 --cushion 2000 --weeks 4 --wait-limit 45"
+const promise_heading = "supplier,invoice,issued,due,amount,disputed,promised"
 
 fn with_example(scene: fn()) {
   files = [
@@ -43,6 +44,29 @@ test "a plan that can't protect everything says so first, and fails if payroll i
         Cash falls below the cushion, to -2,300.00 on 2027-01-15.
         Stone Mill is essential, and won't deliver for 2 weeks, first on 2027-01-08.
         Valley Dairy is essential, and won't deliver for 4 weeks, first on 2027-01-08.
+        Oven Repair 1094 waits beyond the limit, from the week of 2027-01-22.
+      """
+  })
+}
+
+test "broken promises are listed as entered, after essential stops and before overlong waits"
+    with scenarios {
+  with_example(() => {
+    write_sheet("bills", promise_heading, [
+      "Oven Repair,1094,2026-11-10,,1600.00,,2027-01-20",
+      "Valley Dairy,7781,2026-12-18,,940.50,,2027-01-07",
+    ])
+
+    write_sheet("receipts", receipts, [])
+    write_sheet("obligations", obligations, [])
+    run = run_command("in {policy} --cash 100")
+    expect run.exit_code == 0
+    expect run.stdout.split_text("\n\n").get(1) == """
+      Warnings
+        Cash falls below the cushion, to 100.00 on 2027-01-08.
+        Valley Dairy is essential, and won't deliver for 4 weeks, first on 2027-01-08.
+        Oven Repair 1094 was promised by 2027-01-20, and isn't paid by then.
+        Valley Dairy 7781 was promised by 2027-01-07, and isn't paid by then.
         Oven Repair 1094 waits beyond the limit, from the week of 2027-01-22.
       """
   })
@@ -118,7 +142,7 @@ fn any_books(seed: u64, bill_count: BillCount) -> Books {
   var rng = random.new(seed)
   var client = model.random_books(edit rng, bill_count, step: 1, has_partial: true)
   if rng.chance(0.6) { model.add_doubts(edit client, edit rng, 4) }
-  client
+  if rng.chance(0.6) { model.with_promises(client, edit rng) } else { client }
 }
 
 // Writes the books as sheets, and runs the command on them. No name in them needs quotes.
@@ -132,9 +156,10 @@ fn run_on(client: Books, options: Str = "") -> CommandResult {
   })
 
   write_sheet("suppliers", suppliers, supplier_rows)
-  write_sheet("bills", bills, client.bills.map(each => {
+  write_sheet("bills", promise_heading, client.bills.map(each => {
     name = client.suppliers[each.supplier].name
-    "{name},{each.invoice},{each.issued},{each.due},{each.amount},{each.is_disputed}"
+    promised = each.promised.map(date => "{date}") else ""
+    "{name},{each.invoice},{each.issued},{each.due},{each.amount},{each.is_disputed},{promised}"
   }))
 
   write_sheet("receipts", "name,date,amount,latest,at_least", client.receipts.map(each => {
@@ -158,7 +183,7 @@ fn write_sheet(name: Str, example: Str, rows: [Text]) {
   write_file("in/{name}.csv", "{example.lines()[0]}\n{rows.join("\n")}\n")
 }
 
-// The warnings about obligations, stops and waits that the model finds.
+// The warnings about obligations, stops, promises and waits that the model finds.
 fn expected_warnings(client: Books, payments: [Payment]) -> List<Text> {
   var lines = List<Text>()
   for due in client.obligations {
@@ -184,6 +209,12 @@ fn expected_warnings(client: Books, payments: [Payment]) -> List<Text> {
     )
   }
 
+  for (at, date) in model.broken_promises(client, payments) {
+    bill = client.bills[at]
+    name = client.suppliers[bill.supplier].name
+    lines.push("{name} {bill.invoice} was promised by {date}, and isn't paid by then.")
+  }
+
   for at, bill in client.bills {
     week = weeks.first_where(each => {
       time.days_between(bill.due, day(7 * each + 7)) > client.policy.wait_limit
@@ -197,7 +228,7 @@ fn expected_warnings(client: Books, payments: [Payment]) -> List<Text> {
   lines
 }
 
-test "whatever is printed, every shortfall, risk, essential stop and overlong wait gets a warning" (
+test "every output warns of each shortfall, risk, essential stop, broken promise and overlong wait" (
   seed: u64,
   bill_count: BillCount,
 ) with scenarios {

@@ -2,7 +2,7 @@
 // none of the library's rules.
 import random { Rng }
 import time
-import ./books { Amount, Balance, Books, Money, Obligation, Percent, Receipt, Supplier }
+import ./books { Amount, Balance, Bill, Books, Money, Obligation, Percent, Receipt, Supplier }
 import ./ledger { Payment }
 import ./samples { books_of, day, hope_for, owe, payroll, receive }
 
@@ -133,6 +133,36 @@ pub fn add_doubts(edit books: Books, edit rng: Rng, count: Int, step: Int = 1) {
   }
 }
 
+// The same books, with about half of the bills promised. A few promises are for before the start,
+// or after the end.
+pub fn with_promises(books: Books, edit rng: Rng) -> Books {
+  promising(books, books.bills.map(bill => {
+    date = max(bill.issued, day(rng.between(-3, 7 * books.policy.weeks + 1)))
+    if rng.chance(0.5) { some(date) } else { none }
+  }))
+}
+
+// The same books, with each bill promised by its own one of these dates.
+pub fn promising(books: Books, dates: [time.Date?]) -> Books {
+  var changed = Books(books.policy)
+  for supplier in books.suppliers { changed.add_supplier(supplier) }
+  for receipt in books.receipts { changed.add_receipt(receipt) }
+  for due in books.obligations { changed.add_obligation(due) }
+  for at, bill in books.bills {
+    changed.add_bill(Bill {
+      supplier: books.suppliers[bill.supplier].name,
+      invoice: bill.invoice,
+      issued: bill.issued,
+      due: bill.due,
+      amount: bill.amount,
+      is_disputed: bill.is_disputed,
+      promised: dates[at],
+    })
+  }
+
+  changed
+}
+
 // The balance at the end of each day from this one on.
 pub fn balances(books: Books, payments: [Payment], from: time.Date) -> List<Money> {
   balances_with(books.receipts, books, payments, from)
@@ -220,6 +250,18 @@ pub fn owed_after(books: Books, payments: [Payment], at: Size, today: time.Date)
   }
 
   owed
+}
+
+// Each bill that's still owed at the end of its promised date, if that's before the plan ends.
+pub fn broken_promises(books: Books, payments: [Payment]) -> List<(Size, time.Date)> {
+  var broken = List<(Size, time.Date)>()
+  for at, bill in books.bills {
+    date = bill.promised else continue
+    if date >= day(7 * books.policy.weeks) { continue }
+    if owed_after(books, payments, at, date) > 0 { broken.push((at, date)) }
+  }
+
+  broken
 }
 
 pub fn is_stopped(books: Books, payments: [Payment], supplier: Size, week: Int) -> Bool {

@@ -11,6 +11,7 @@ import ./cash { Forecast, Low }
 import ./debts { Debts, is_stopped, owed_on, would_stop }
 import ./ledger { Ledger, Payment }
 import ./planner
+import ./promises { BrokenPromise }
 import ./risk { Risk, WorstCase, lists_counted, lists_risks }
 import ./terms { Price, Terms, is_charged, lost_discount }
 
@@ -49,6 +50,7 @@ pub type Plan {
   pub readonly weeks: List<Week>,
   pub readonly shortfalls: List<Shortfall>,
   pub readonly risks: List<Risk>,
+  pub readonly broken_promises: List<BrokenPromise>,
   pub readonly low: Low,
 }
   claim @weeks.size == @ledger.books.policy.weeks
@@ -176,6 +178,7 @@ pub fn Plan.new(books: Books) -> Plan {
     weeks: list_weeks(chosen, forecast, worst),
     shortfalls: find_shortfalls(chosen, forecast),
     risks: worst.risks(),
+    broken_promises: promises.find_broken(books, chosen.payments),
     low: forecast.lowest_from(books.policy.start),
   }
 }

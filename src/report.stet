@@ -3,6 +3,7 @@
 import unicode { Align }
 import ./books { Books, Money, Obligation }
 import ./plan { Plan, Shortfall, Week }
+import ./promises { BrokenPromise }
 import ./risk { Risk }
 
 pub fn text_of(plan: Plan) -> Text {
@@ -40,6 +41,8 @@ pub fn warnings(plan: Plan) -> List<Text> {
     )
   }
 
+  lines.append(plan.broken_promises.map(promise => promise_line(books, promise)))
+
   var overlong = Set<Size>()
   for week in plan.weeks {
     for deferral in week.deferrals {
@@ -61,6 +64,11 @@ fn risk_line(risk: Risk) -> Text {
   due = risk.obligation
   missing = money(risk.missing)
   "{kind_of(due)} is at risk on {due.date} ({due.name}): cash could be {missing} short."
+}
+
+fn promise_line(books: Books, promise: BrokenPromise) -> Text {
+  name = name_cells(books, promise.bill).join(" ")
+  "{name} was promised by {promise.date}, and isn't paid by then."
 }
 
 fn kind_of(due: Obligation) -> Text {

@@ -27,6 +27,7 @@ pub fn owe(
   due: Int,
   issued: Int = -100,
   is_disputed: Bool = false,
+  promised: Int? = none,
 ) {
   invoice = "B{books.bills.size}"
   books.add_bill(Bill {
@@ -36,6 +37,7 @@ pub fn owe(
     due: day(due),
     amount,
     is_disputed,
+    promised: promised.map(day),
   })
 }
 
