@@ -18,6 +18,7 @@ import ./terms { Price, Terms, is_charged, lost_discount }
 // The weightiest reason why a payment can't wait another week.
 pub table Reason | text: Str {
   deliveries     | "keeps deliveries coming"
+  promised       | "was promised"
   wait_limit     | "can't wait any longer"
   discount       | "takes the discount"
   late_charges   | "avoids late charges"
@@ -126,11 +127,18 @@ pub spec fn achieves(
   avoids_fee = 1 <= days_late <= 7 and supplier.late_fee > 0 and owed.get(payment.bill) == 0
   match reason {
     :deliveries => would_stop(books, owed, payment.bill, cleared, date)
+    :promised => is_promise_due(books, date, payment)
     :wait_limit => days_late > books.policy.wait_limit
     :discount => payment.discount > 0
     :late_charges => avoids_interest or avoids_fee
     :due => true  // That the planner pays nothing early without a reason is only tested.
   }
+}
+
+// Whether the next payment day is after the date that a payment's bill was promised by.
+pub spec fn is_promise_due(books: Books, date: Date, payment: Payment) -> Bool {
+  bill = books.bills.get(payment.bill) else return false
+  bill.promised is some(promised) and time.days_between(date, promised) < 7
 }
 
 pub spec fn lists_deferrals(books: Books, owed: [Int], date: Date, list: [Deferral]) -> Bool {
@@ -379,6 +387,7 @@ fn reason_for(debts: Debts, payment: Payment) -> Reason {
 
   if debts.would_stop_with(payment.bill, payment.cleared()) { return :deliveries }
   terms = Terms(debts.books, debts.books.bills[payment.bill])
+  if terms.days_past_promise(debts.week) > 0 { return :promised }
   if terms.days_over_limit(debts.week) > 0 { return :wait_limit }
   if payment.discount > 0 { return :discount }
 

@@ -63,6 +63,21 @@ test "a payment gives its weightiest reason" {
     == [:deliveries, :wait_limit, :discount, :late_charges, :due]
 }
 
+test "a promise for before the next payment day outweighs every reason but deliveries" {
+  suppliers = [
+    Supplier { name: "Mill", credit_limit: 50 },
+    Supplier { name: "Dairy", discount: 2, discount_days: 10 },
+  ]
+
+  var books = books_of(suppliers, cash: 1000, weeks: 2, wait_limit: 30)
+  owe(edit books, "Mill", 100, due: -40, promised: 0)
+  owe(edit books, "Dairy", 100, due: -40, promised: 6)
+  owe(edit books, "Dairy", 100, due: 3, issued: -8, promised: -1)
+  owe(edit books, "Dairy", 100, due: -40, promised: 7)
+  expect Plan(books).weeks[0].payments.map(listed => listed.reason)
+    == [:deliveries, :promised, :promised, :wait_limit]
+}
+
 test "a partial payment isn't said to avoid a fee or a lost discount that it leaves in place" {
   mill = Supplier { name: "Mill", accepts_partial: true }
   (supplier, reason) = each(

@@ -39,6 +39,7 @@ pub data Terms {
   amount: Int,
   issued: Int,
   due: Int,
+  promised: Int?,
   is_disputed: Bool,
   discount: Int,
   discount_days: Days,
@@ -54,6 +55,7 @@ pub fn Terms.new(books: Books, bill: OpenBill) -> Terms {
     amount: bill.amount.units,
     issued: time.days_between(books.policy.start, bill.issued),
     due: time.days_between(books.policy.start, bill.due),
+    promised: bill.promised.map(date => time.days_between(books.policy.start, date)),
     is_disputed: bill.is_disputed,
     discount: discount_offered(supplier, bill, bill.issued).units,
     discount_days: supplier.discount_days,
@@ -91,6 +93,11 @@ pub fn Terms.days_late(self, week: Int) -> Int {
 }
 
 pub fn Terms.days_over_limit(self, week: Int) -> Int { max(0, @days_late(week) - @wait_limit) }
+
+// How far past its promised date the bill will be on the next payment day.
+pub fn Terms.days_past_promise(self, week: Int) -> Int {
+  if @promised is some(day) { max(0, 7 * (week + 1) - day) } else { 0 }
+}
 
 pub fn Terms.stops_deliveries(self, week: Int) -> Bool {
   @stop_after_days is some(days) and @days_late(week) > days
