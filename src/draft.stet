@@ -22,8 +22,10 @@ pub data Account {
 data Harm {
   essential_stop_cost: i128 = 0,
   essential_stops: i128 = 0,
+  broken_promises: i128 = 0,  // Those from before the start aren't counted, as no plan keeps them.
+  past_promise: i128 = 0,  // Amounts times days past their promised dates.
   overlong: i128 = 0,  // Amounts times days beyond the waiting limit, so the oldest weigh most.
-  cost: i128 = 0,      // In parts of a cent.
+  cost: i128 = 0,  // In parts of a cent.
   stops: i128 = 0,
   lateness: i128 = 0,  // Amounts times days past due.
 }
@@ -126,31 +128,46 @@ pub fn Item.paid_by(self, week: Int) -> Int {
 pub fn Item.settled_week(self) -> Int { @owed.partition_point(cents => cents > 0) }
 
 // Ranks the plan, and the lower is the better. Each entry outweighs all of those after it.
-fn Draft.rank(self) -> [i128; 7] {
+fn Draft.rank(self) -> [i128; 9] {
   var spent = i128(0), cushion_used = i128(0)
   for cents in @spare {
     spent -= cents  // Two plans for the same books differ in spare cash only by what they spend.
     cushion_used += max(0, @policy.cushion.units - cents)
   }
 
-  Harm { essential_stop_cost, essential_stops, overlong, cost, stops, lateness } = @harm
   match @stage {
     :essentials => [
-      essential_stop_cost,
-      essential_stops,
+      @harm.essential_stop_cost,
+      @harm.essential_stops,
       cushion_used,
       spent,
-      overlong,
-      cost,
-      lateness,
+      @harm.broken_promises,
+      @harm.past_promise,
+      @harm.overlong,
+      @harm.cost,
+      @harm.lateness,
     ]
-    :remainder => [essential_stop_cost, essential_stops, overlong, cost, stops, lateness, spent]
+    :remainder => [
+      @harm.essential_stop_cost,
+      @harm.essential_stops,
+      @harm.broken_promises,
+      @harm.past_promise,
+      @harm.overlong,
+      @harm.cost,
+      @harm.stops,
+      @harm.lateness,
+      spent,
+    ]
   }
 }
 
-// Compares two drafts of one stage by essential deliveries, and then by the cushion or the waiting
-// limit. Unlike their cost, those can be judged before the rest of the cash is spent.
-pub fn Draft.protects_more(self, other: Draft) -> Bool { @rank()[..3] < other.rank()[..3] }
+// Compares two drafts of one stage by essential deliveries, and then by the cushion, or by promises
+// and the waiting limit. Unlike their cost, those can be judged before the rest of the cash is
+// spent.
+pub fn Draft.protects_more(self, other: Draft) -> Bool {
+  entries = if @stage is :essentials { 3 } else { 5 }
+  @rank()[..entries] < other.rank()[..entries]
+}
 
 // Makes a change, and keeps it only if the plan is then affordable and better.
 pub fn Draft.attempt(edit self, change: fn(edit Draft)) -> Bool {
@@ -220,6 +237,8 @@ fn Draft.replace_owed(edit self, at: Size, take owed: List<Int>) -> List<Int> {
 // Updates the totals for a change in what's owed on one bill in one week.
 fn Draft.count(edit self, at: Size, week: Int, before: Int, after: Int) {
   terms = @items[at].terms
+  if terms.is_promised_in(week) { @harm.broken_promises += after.sign() - before.sign() }
+  @harm.past_promise += i128(after - before) * terms.days_past_promise(week)
   @harm.overlong += i128(after - before) * terms.days_over_limit(week)
   @harm.lateness += i128(after - before) * terms.days_late(week)
   @harm.cost += terms.price_in_parts(week, after) - terms.price_in_parts(week, before)

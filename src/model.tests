@@ -310,6 +310,8 @@ pub fn charges_in(books: Books, payments: [Payment], at: Size, week: Int) -> Cha
 pub data Verdict {
   essential_stop_cost: Int = 0,
   essential_stops: Int = 0,
+  broken_promises: Int = 0,
+  past_promise: Int = 0,
   overlong: Int = 0,
   cost: Int = 0,
 }
@@ -318,7 +320,7 @@ pub Verdict is Ordered
 
 // The lists round each week's interest, and the planner doesn't.
 pub fn judge(books: Books, payments: [Payment], rounds_interest: Bool = false) -> Verdict {
-  var verdict = Verdict {}
+  var verdict = Verdict { broken_promises: broken_promises(books, payments).size }
   for week in 0..books.policy.weeks {
     for at, supplier in books.suppliers {
       if not is_stopped(books, payments, at, week) { continue }
@@ -332,6 +334,10 @@ pub fn judge(books: Books, payments: [Payment], rounds_interest: Bool = false) -
     for at, bill in books.bills {
       owed = owed_after(books, payments, at, day(7 * week)).units
       if bill.is_disputed or owed == 0 { continue }
+      if bill.promised is some(date) and date < day(7 * week + 7) {
+        verdict.past_promise += owed * time.days_between(date, day(7 * week + 7))
+      }
+
       days_over = time.days_between(bill.due, day(7 * week + 7)) - books.policy.wait_limit
       if days_over > 0 { verdict.overlong += owed * days_over }
 

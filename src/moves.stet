@@ -3,7 +3,7 @@
 import ./draft { Draft }
 
 // What a bill's payments have to go on achieving when they're put off. Those after `deliveries`
-// include it.
+// include it, and the last two keep a promise as well.
 pub type Keep = nothing | deliveries | discount | wait_limit | price
 
 // Puts a bill's payments off for as long as they still achieve what's to be kept.
@@ -28,6 +28,7 @@ fn most_owed(draft: Draft, at: Size, week: Int, keep: Keep) -> Int {
   if keep is :discount and loses_discount { return owed }
   if keep is :price and (terms.days_late(week) > 0 or loses_discount) { return owed }
   if keep is :wait_limit and terms.days_over_limit(week) > 0 { return owed }
+  if keep is :wait_limit | :price and terms.days_past_promise(week) > 0 { return owed }
 
   account = draft.accounts[draft.items[at].supplier]
   if keep is :nothing or account.is_stopped(week) { return terms.amount }

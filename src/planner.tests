@@ -247,3 +247,66 @@ test "if the limit can't be met, the longest wait ends first, and the cushion is
   owe(edit books, "Kind", 500, due: -21)
   expect paid(choose(books)) == ["B1 day 0: 500.00"]
 }
+
+test "a promised bill is paid on the last payment day in time, or else on the first that it can be" {
+  (issued, promised, expected) =
+    each((-9, 6, 0), (-9, 7, 7), (-9, 27, 21), (-9, -1, 0), (8, 13, 14))
+  var books = books_of([Supplier { name: "Gas", accepts_partial: each(true, false) }], cash: 900)
+  owe(edit books, "Gas", 100, due: 60, issued, promised: promised)
+  expect paid(choose(books)) == ["B0 day {expected}: 100.00"]
+}
+
+test "a promised bill is paid sooner for its discount or its due date, and takes what it earns" {
+  var books = books_of([Supplier { name: "Dairy", discount: 2, discount_days: 20 }], cash: 900)
+  owe(edit books, "Dairy", 100, due: 60, issued: -10, promised: 21)
+  owe(edit books, "Dairy", 100, due: 14, promised: 21)
+  owe(edit books, "Dairy", 100, due: 60, issued: 0, promised: 3)
+  expect paid(choose(books)) == ["B2 day 0: 98.00", "B0 day 7: 98.00", "B1 day 14: 100.00"]
+}
+
+test "a promise comes ahead of the waiting limit and any cost, but after essential deliveries" {
+  suppliers = [mill(), Supplier { name: "Gas", late_fee: 9000 }, Supplier { name: "Ink" }]
+  var books = books_of(suppliers, cash: 500, wait_limit: 10)
+  owe(edit books, "Gas", 500, due: -40)
+  owe(edit books, "Gas", 500, due: 0)
+  owe(edit books, "Ink", 500, due: 60, promised: 14)
+  expect paid(choose(books)) == ["B2 day 14: 500.00"]
+  owe(edit books, "Mill", 500, due: 10)
+  expect paid(choose(books)) == ["B3 day 7: 500.00"]
+}
+
+test "a promised bill waits sooner than take the cushion or payroll, and isn't paid if disputed" {
+  (cushion, wages) = each((Amount(400.01), Amount(0)), (Amount(0), Amount(400.01)))
+  var books = books_of([Supplier { name: "Gas", is_essential: each(true, false) }], 500, cushion)
+  owe(edit books, "Gas", 100, due: 60, promised: 0)
+  owe(edit books, "Gas", 1, due: 0, is_disputed: true, promised: 0)
+  payroll(edit books, wages, on: 10)
+  receive(edit books, 50, on: 12)
+  expect paid(choose(books)) == ["B0 day 14: 100.00"]
+}
+
+test "if there isn't cash for every promise, as few as possible are broken" {
+  var books = books_of([Supplier { name: "Gas", accepts_partial: each(true, false) }], cash: 500)
+  owe(edit books, "Gas", 500, due: 60, promised: -30)
+  owe(edit books, "Gas", 500, due: 60, promised: 0)
+  owe(edit books, "Gas", 250, due: 60, promised: 7)
+  owe(edit books, "Gas", 250, due: 60, promised: 14)
+  expect paid(choose(books)) == ["B2 day 7: 250.00", "B3 day 14: 250.00"]
+}
+
+test "a promise that can't be kept is paid in part, and then as soon as there's cash" {
+  suppliers = [Supplier { name: "Gas", accepts_partial: true }, Supplier { name: "Ink" }]
+  var books = books_of(suppliers, cash: 300, wait_limit: 10)
+  owe(edit books, "Gas", 500, due: 60, promised: 7)
+  owe(edit books, "Ink", 200, due: -40)
+  receive(edit books, 200, on: 20)
+  expect paid(choose(books)) == ["B0 day 7: 300.00", "B0 day 21: 200.00"]
+}
+
+test "of two bills that would meet a credit limit from the cushion, the promised one is paid" {
+  supplier = Supplier { ..mill(), credit_limit: 500, accepts_partial: each(true, false) }
+  var books = books_of([supplier], cash: 900, cushion: 900)
+  owe(edit books, "Mill", 500, due: 30)
+  owe(edit books, "Mill", 500, due: 60, promised: 10)
+  expect paid(choose(books)) == ["B1 day 0: 500.00!"]
+}

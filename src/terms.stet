@@ -99,6 +99,9 @@ pub fn Terms.days_past_promise(self, week: Int) -> Int {
   if @promised is some(day) { max(0, 7 * (week + 1) - day) } else { 0 }
 }
 
+// Whether this is the last payment day that's in time for the bill's promise.
+pub fn Terms.is_promised_in(self, week: Int) -> Bool { 1 <= @days_past_promise(week) <= 7 }
+
 pub fn Terms.stops_deliveries(self, week: Int) -> Bool {
   @stop_after_days is some(days) and @days_late(week) > days
 }
