@@ -188,6 +188,24 @@ test "a payment is said to keep deliveries coming just when the model would stop
   }
 }
 
+test "a payment is said to be promised just when it can't wait, and none is early for no reason" (
+  seed: u64,
+  bills: BillCount,
+) {
+  var rng = random.new(seed)
+  drawn = model.random_books(edit rng, bills, step: 1, has_partial: true)
+  books = model.with_promises(drawn, edit rng)
+  for number, week in Plan(books).weeks {
+    next = day(7 * number + 7)
+    for listed in week.payments {
+      if listed.reason is :deliveries { continue }
+      bill = books.bills[listed.payment.bill]
+      expect (listed.reason is :promised) == (bill.promised is some(date) and date < next)
+      if listed.reason is :due { expect bill.due < next }
+    }
+  }
+}
+
 test "the largest amounts, rates and spans of time can be planned" {
   set_time_limit(120s)
   most = books.max_total
@@ -209,7 +227,8 @@ test "the largest amounts, rates and spans of time can be planned" {
 
   cash = each(-most, most)
   var client = books_of([supplier], cash, cushion: most, weeks: 520, wait_limit: each(0, longest))
-  client.add_bill(Bill { supplier: "Mill", invoice: "1", issued: oldest, due: oldest, amount })
+  bill = Bill { supplier: "Mill", invoice: "1", issued: oldest, due: oldest, amount }
+  client.add_bill(each(bill, Bill { ..bill, promised: oldest }))
   plan = Plan(client)
   expect plan.ledger.outcomes[0].deferred == if cash < 0 { amount } else { 0 }
   expect (plan.cost() > 0) == (cash < 0)

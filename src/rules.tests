@@ -5,25 +5,25 @@ import ./books { Amount, Books, Money }
 import ./ledger { Payment }
 import ./model {
   add_doubts, balances, discount_books, judge, least_safe_cash, lowest_balance, owed_after,
-  random_books,
+  promising, random_books, with_promises,
 }
 import ./planner { choose }
 import ./samples { day, payroll, receive }
 
 type BillCount = Int where 0 <= it <= 9
 
-fn any_books(seed: u64, bills: BillCount, doubts: Int) -> Books {
+fn any_books(seed: u64, bills: BillCount, doubts: Int, has_promises: Bool) -> Books {
   var rng = random.new(seed)
   var books = random_books(edit rng, bills, step: 1, has_partial: true)
   add_doubts(edit books, edit rng, doubts)
-  books
+  if has_promises { with_promises(books, edit rng) } else { books }
 }
 
 test "payroll is safe, and the cushion is used only where an essential supplier would stop" (
   seed: u64,
   bills: BillCount,
 ) {
-  books = any_books(seed, bills, doubts: each(0, 4))
+  books = any_books(seed, bills, doubts: each(0, 4), has_promises: each(false, true))
   payments = choose(books).payments
   for payment in payments {
     lowest = least_safe_cash(books, payments, payment.date)
@@ -40,7 +40,7 @@ test "every bill is accounted for, and is paid only as its supplier allows" (
   seed: u64,
   bills: BillCount,
 ) {
-  books = any_books(seed, bills, doubts: each(0, 4))
+  books = any_books(seed, bills, doubts: each(0, 4), has_promises: each(false, true))
   ledger = choose(books)
   for at, bill in books.bills {
     payments = ledger.payments.filter(payment => payment.bill == at)
@@ -54,7 +54,7 @@ test "every bill is accounted for, and is paid only as its supplier allows" (
 }
 
 test "no overdue bill waits while there's spare cash for it" (seed: u64, bills: BillCount) {
-  books = any_books(seed, bills, doubts: each(0, 4))
+  books = any_books(seed, bills, doubts: each(0, 4), has_promises: each(false, true))
   payments = choose(books).payments
   for week in 0..books.policy.weeks {
     today = day(7 * week)
@@ -69,6 +69,46 @@ test "no overdue bill waits while there's spare cash for it" (seed: u64, bills: 
       expect least_safe_cash(books, sooner, today) < books.policy.cushion
     }
   }
+}
+
+test "no promised bill waits while there's cash for it that essentials and promises don't need" (
+  seed: u64,
+  bills: BillCount,
+) {
+  books = any_books(seed, bills, doubts: each(0, 4), has_promises: true)
+  payments = choose(books).payments
+  weightier = payments.filter(payment => {
+    bill = books.bills[payment.bill]
+    books.suppliers[bill.supplier].is_essential or bill.promised is not none
+  })
+
+  for week in 0..books.policy.weeks {
+    today = day(7 * week)
+    for at, bill in books.bills {
+      promised = bill.promised else continue
+      owed = owed_after(books, payments, at, today)
+      if owed == 0 or bill.is_disputed or bill.issued > today or promised >= day(7 * week + 7) {
+        continue
+      }
+
+      others = weightier.filter(payment => payment.bill != at or payment.date <= today)
+      sooner = others + [Payment { bill: at, date: today, amount: owed }]
+      expect least_safe_cash(books, sooner, today) < books.policy.cushion
+    }
+  }
+}
+
+test "a promise for after the plan, or for a disputed bill, changes no payment" (
+  seed: u64,
+  bills: BillCount,
+) {
+  books = any_books(seed, bills, doubts: 0, has_promises: false)
+  after = day(7 * books.policy.weeks + each(0, 30))
+  dates = books.bills.map(bill => {
+    some(if bill.is_disputed { bill.issued } else { max(bill.issued, after) })
+  })
+
+  expect choose(promising(books, dates)).payments == choose(books).payments
 }
 
 // Settles a bill on the last payment day for its discount, if there is one.
@@ -107,17 +147,20 @@ test "a bill is paid in full only if its discount would take more of the cushion
 
 type LargerBillCount = Int where 0 <= it <= 24
 
-// Adds receipts that are just enough to pay each bill before it would stop deliveries or go over
-// the waiting limit. Each comes in on the last day for that, or else for the bill's discount.
+// Adds receipts that are just enough to pay each bill before it would stop deliveries, break its
+// promise or go over the waiting limit. Each comes in on the last day for that, or else for the
+// bill's discount.
 fn fund_exactly(edit books: Books, needs_discounts: Bool) {
   for at, bill in copy books.bills {
     grace = books.suppliers[bill.supplier].stop_after_days else books.policy.wait_limit
-    week = (time.days_between(day(0), bill.due) + grace) / 7
+    var week = (time.days_between(day(0), bill.due) + grace) / 7
+    if bill.promised is some(date) { week = min(week, time.days_between(day(0), date) / 7) }
     if week >= books.policy.weeks { continue }
 
     in_full = Payment { bill: at, date: day(7 * week), amount: bill.amount }
     payment = if needs_discounts { with_discount(books, at) else in_full } else { in_full }
-    receive(edit books, Amount(payment.amount), on: time.days_between(day(0), payment.date))
+    date = min(payment.date, in_full.date)
+    receive(edit books, Amount(payment.amount), on: time.days_between(day(0), date))
   }
 }
 
@@ -143,4 +186,23 @@ test "nobody waits beyond the limit if there's just enough cash above the cushio
   fund_exactly(edit books, needs_discounts)
   verdict = judge(books, choose(books).payments)
   expect verdict.essential_stops == 0 and verdict.overlong == 0
+}
+
+test "no promise is broken if there's just enough cash above the cushion" (
+  seed: u64,
+  bills: LargerBillCount,
+  needs_discounts: Bool,
+) {
+  var rng = random.new(seed)
+  drawn = discount_books(edit rng, bills, cushion: 2000, essential_share: 0.3)
+
+  // No bill is issued after day 7, so each of these has a payment day in time.
+  var books = promising(drawn, drawn.bills.map(_ => {
+    if rng.chance(0.5) { some(day(rng.between(7, 34))) } else { none }
+  }))
+
+  receive(edit books, books.policy.cushion, on: 0)
+  fund_exactly(edit books, needs_discounts)
+  verdict = judge(books, choose(books).payments)
+  expect verdict.essential_stops == 0 and verdict.broken_promises == 0 and verdict.overlong == 0
 }

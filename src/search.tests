@@ -2,6 +2,7 @@ import ./books { Amount, Books, Money, Supplier }
 import ./ledger { Payment }
 import ./model {
   Verdict, add_doubts, balances, coarse_books, discount_books, judge, least_safe_cash, random_books,
+  with_promises,
 }
 import ./planner { choose }
 import ./samples { books_of, day, owe, paid, payroll, receive }
@@ -169,6 +170,27 @@ test "with partial payments, no plan in round amounts is better" {
   above_cushion = best_possible(books, floor: books.policy.cushion, unit: 30_000)
   if essential_stops(above_cushion) == essential_stops(chosen) {
     expect chosen <= above_cushion and payments.all(payment => payment.is_optional)
+  }
+}
+
+test "with promises, trying every plan finds none that's better" {
+  set_time_limit(120s)
+  number = each(0..500)
+  var rng = random.new(u64(number))
+  (drawn, unit) = if each(true, false) {
+    (random_books(edit rng, bills: 3 + number % 4, step: 3000, has_partial: false), 3000)
+  } else {
+    (coarse_books(edit rng, bills: 2 + number % 3, unit: 1), 1)
+  }
+
+  books = with_promises(drawn, edit rng)
+  payments = choose(books).payments
+  chosen = judge(books, payments)
+  expect essential_stops(chosen) == essential_stops(best_possible(books, floor: 0, unit: unit))
+
+  above_cushion = best_possible(books, floor: books.policy.cushion, unit: unit)
+  if essential_stops(above_cushion) == essential_stops(chosen) {
+    expect chosen == above_cushion and payments.all(payment => payment.is_optional)
   }
 }
 
