@@ -11,7 +11,7 @@ import ./cash { Forecast, Low }
 import ./debts { Debts, is_stopped, owed_on, would_stop }
 import ./ledger { Ledger, Payment }
 import ./planner
-import ./promises { BrokenPromise }
+import ./promises { BrokenPromise, lists_broken }
 import ./risk { Risk, WorstCase, lists_counted, lists_risks }
 import ./terms { Price, Terms, is_charged, lost_discount }
 
@@ -68,6 +68,7 @@ pub type Plan {
 
   claim every shortfall in @shortfalls { is_short(@ledger.books, shortfall) }
   claim lists_risks(@ledger.books, @risks)
+  claim lists_broken(@ledger.books, @ledger.payments, @broken_promises)
 
   claim @low.date >= @ledger.books.policy.start
     and @low.balance.units == ledger.cents_on(@ledger.books, @ledger.payments, @low.date)
@@ -108,7 +109,10 @@ pub spec fn lists_payments(payments: [Payment], owed: [Int], date: Date, list: [
 }
 
 pub spec fn gives_reasons(books: Books, owed: [Int], date: Date, list: [Listed]) -> Bool {
-  every listed in list { achieves(books, owed, date, listed.payment, listed.reason) }
+  every listed in list {
+    achieves(books, owed, date, listed.payment, listed.reason)
+      and heeds_promise(books, date, listed.payment, listed.reason)
+  }
 }
 
 // Whether a payment does what its reason says.
@@ -139,6 +143,11 @@ pub spec fn achieves(
 pub spec fn is_promise_due(books: Books, date: Date, payment: Payment) -> Bool {
   bill = books.bills.get(payment.bill) else return false
   bill.promised is some(promised) and time.days_between(date, promised) < 7
+}
+
+// Only deliveries outweigh such a promise.
+pub spec fn heeds_promise(books: Books, date: Date, payment: Payment, reason: Reason) -> Bool {
+  not is_promise_due(books, date, payment) or reason is :deliveries | :promised
 }
 
 pub spec fn lists_deferrals(books: Books, owed: [Int], date: Date, list: [Deferral]) -> Bool {
@@ -256,6 +265,20 @@ pub proof fn warns_unless_covered(plan: Plan, due: Obligation) {
   ledger.never_causes_overdraft(plan.ledger, due.date)
   prove cash.worst_cents_before_bills(plan.ledger.books, due.date)
     <= cash.cents_before_bills(plan.ledger.books, due.date)
+}
+
+// A promise that falls before the plan ends is either kept or reported, and never both. It's kept
+// if the lists up to its date clear the whole bill.
+pub proof fn kept_or_reported(plan: Plan, at: Size, date: Date) {
+  spec client = plan.ledger.books
+
+  require at < client.bills.size, client.bills[at].promised == date
+  require time.days_between(client.policy.start, date) < 7 * client.policy.weeks
+
+  spec listed = plan.weeks.flat_map(week => payments_in(week.payments))
+  spec is_kept = ledger.cents_cleared(listed, at, date) >= client.bills[at].amount.units
+  spec is_reported = plan.broken_promises.map(promise => Int(promise.bill)).has(at)
+  claim is_kept != is_reported
 }
 
 // What all of the deferrals and stops cost, up to the end of the plan.
@@ -383,6 +406,7 @@ fn list_stops(debts: Debts) -> List<Stop> {
 fn reason_for(debts: Debts, payment: Payment) -> Reason {
   claim if ledger.is_allowed(debts.books, payment) {
     achieves(debts.books, debts.owed, debts.date, payment, result)
+      and heeds_promise(debts.books, debts.date, payment, result)
   }
 
   if debts.would_stop_with(payment.bill, payment.cleared()) { return :deliveries }

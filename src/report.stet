@@ -23,6 +23,9 @@ pub fn warnings(plan: Plan) -> List<Text> {
   claim result.size >= plan.shortfalls.size + plan.risks.size
   claim every at, shortfall in plan.shortfalls { result[at] == shortfall_line(shortfall) }
   claim every at, risk in plan.risks { result[plan.shortfalls.size + at] == risk_line(risk) }
+  claim every promise in plan.broken_promises {
+    result.has(promise_line(plan.ledger.books, promise))
+  }
 
   books = plan.ledger.books
   var lines = plan.shortfalls.map(shortfall => shortfall_line(shortfall))
