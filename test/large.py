@@ -56,10 +56,10 @@ def plan():
     assert run.returncode == 0, run.stderr
     rows = list(csv.DictReader(io.StringIO(run.stdout)))
     assert len(rows) > BILLS // 4
-    return rows
+    return rows, run.stderr.splitlines()
 
 
-payments = plan()
+payments, _ = plan()
 changes = Counter()
 for _, when, amount in receipts:
     changes[when] += amount
@@ -85,7 +85,7 @@ for when in sorted(changes):
 # Now every receipt may be ten days late and a tenth short.
 doubtful = [row + [row[1] + timedelta(10), row[2] * 9 // 10] for row in receipts]
 write("receipts", "name date amount latest at_least", doubtful)
-payments = plan()
+payments, _ = plan()
 for today in [day(7 * week) for week in range(WEEKS)]:
     made = [payment for payment in payments if payment["date"] <= str(today)]
     if not made:
@@ -102,3 +102,22 @@ for today in [day(7 * week) for week in range(WEEKS)]:
     for when in sorted(changes):
         balance += changes[when]
         assert when < today or balance >= floor, (today, when, balance)
+
+# Now half of the bills are promised, and just those that aren't paid in time get a warning.
+promises = [max(bill[2], day(rng.randrange(-7, 7 * WEEKS + 7))) if rng.random() < 0.5 else ""
+            for bill in bills]
+write("bills", "supplier invoice issued due amount disputed promised",
+      [bill + [promised] for bill, promised in zip(bills, promises)])
+payments, warnings = plan()
+owed = [bill[4] for bill in bills]
+for payment in payments:
+    at = int(payment["invoice"])
+    assert not bills[at][5], payment
+    if payment["date"] <= str(promises[at]):
+        owed[at] -= Decimal(payment["amount"]) + Decimal(payment["discount"])
+
+broken = [f"warning: {bills[at][0]} {at} was promised by {promised}, and isn't paid by then."
+          for at, promised in enumerate(promises)
+          if promised and promised < day(7 * WEEKS) and owed[at] > 0]
+assert [line for line in warnings if "was promised" in line] == broken
+assert 0 < len(broken) < BILLS // 4, len(broken)
