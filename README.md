@@ -5,9 +5,10 @@ pay each week, and prices each deferral. Cash goes, in this order, to:
 
 1. payrolls and other fixed obligations, however far ahead they're listed;
 2. the least that keeps essential suppliers delivering, which may use the cushion;
-3. bills that would otherwise wait beyond the limit;
-4. whatever avoids the most in lost discounts, late fees, interest and stopped deliveries;
-5. any other bill, as it falls due.
+3. bills that were promised by a date;
+4. bills that would otherwise wait beyond the limit;
+5. whatever avoids the most in lost discounts, late fees, interest and stopped deliveries;
+6. any other bill, as it falls due.
 
 What can't be protected is listed in warnings at the top of the plan. NOTES.md has the finer rules.
 
@@ -24,14 +25,14 @@ list, with the warnings on standard error.
 It exits with 1 if it printed a plan in which a payroll or another obligation can't be met, with 2 for
 bad input, and with 3 if standard output couldn't be written.
 
-The folder has four files, like those in [example/](example). Every column but `latest` and
-`at_least` has to be there, and others are ignored. A column marked ? may have blank cells. Write
+The folder has four files, like those in [example/](example). Every column but `promised`, `latest`
+and `at_least` has to be there, and others are ignored. A column marked ? may have blank cells. Write
 dates as 2027-01-08, amounts as 1234.50, and yes or no for the rest.
 
 | File | Columns |
 |-|-|
 | suppliers.csv | `name`, `net_days`, `discount_percent`?, `discount_days`?, `late_fee`?, `monthly_interest_percent`?, `credit_limit`?, `stop_after_days`?, `stop_cost`?, `essential`?, `accepts_partial`? |
-| bills.csv | `supplier`, `invoice`, `issued`, `due`?, `amount`, `disputed`? |
+| bills.csv | `supplier`, `invoice`, `issued`, `due`?, `amount`, `disputed`?, `promised`? |
 | receipts.csv | `name`, `date`, `amount`, `latest`?, `at_least`? |
 | obligations.csv | `name`, `date`, `amount`, `payroll`? |
 
@@ -39,6 +40,24 @@ A supplier stops delivering while it's owed more than `credit_limit`, or while a
 `stop_after_days` past due. `stop_cost` is what a week of that costs the business. A blank `due` is
 `net_days` after `issued`. Give each payroll a row of its own, including the first one after the last
 payment day, since only those that are listed are protected.
+
+## Promises
+
+If you've told a supplier "You'll have it by the 20th", put that date in the bill's `promised`. It
+can't be before the bill's issue. The plan settles the bill by the last payment day on or before that
+date, even if it isn't due. If there's no such day, or no cash by then, it's paid as soon as it can
+be. It may be paid sooner for any of the usual reasons, and takes any discount that it earns. Its due
+date and the price of deferring it don't change.
+
+A payment's reason is "was promised" (`promised` in the CSV) if the next payment day would be too
+late, unless it keeps deliveries coming. A promise never gets the cushion or payroll's money, and
+doesn't get a disputed bill paid. Each bill that's still owed at the end of its promised date gets a
+warning, which doesn't change the exit code.
+
+    Oven Repair 1094 was promised by 2027-01-07, and isn't paid by then.
+
+A promise for the first payment day after the plan, or later, changes nothing and gets no warning.
+Check how the heading is spelled, since a column that's called `promise` is ignored.
 
 ## Receipts that may come late or short
 
@@ -91,7 +110,8 @@ fn main() {
 ```
 
 That prints `2027-01-15: 980.00 takes the discount`. A `Receipt` may have a `latest` and an
-`at_least`. Then check `week.counts_on` before paying, and `plan.risks` for obligations at risk.
+`at_least`. Then check `week.counts_on` before paying, and `plan.risks` for obligations at risk. A
+`Bill` may have a `promised` date, and `plan.broken_promises` lists those that aren't kept.
 
 The planner (planner, search, moves and draft) only proposes payments. The ledger holds the rules,
 and every plan's payments pass through it. The weekly lists are worked out from the ledger alone.
@@ -125,6 +145,10 @@ It's proved that for payments which pass it:
 - A payment that's said to keep deliveries coming, take a discount or avoid late charges does so, and
   one that "can't wait any longer" is for a bill that would be over the limit by the next payment day.
   The interest that's avoided may be less than a cent.
+- A payment that isn't said to keep deliveries coming "was promised" just when the next payment day
+  is after its bill's promised date.
+- Every promise that falls before the plan ends is either kept by the weekly lists or listed as
+  broken, and never both. Nothing else is listed as broken, and the list is in the order entered.
 - Each week lists just the undisputed bills that are left unpaid while they're past due or lose a
   discount. For each, the amount, lost discount, late fee, interest, days late and mark for the
   waiting limit follow the supplier's terms and the policy. A bill's fee and lost discount are each
@@ -139,16 +163,19 @@ It's proved that for payments which pass it:
 - Just the obligations that are at risk are listed as such, each with what could be missing.
 
 **Proved,** of the command: the list of warnings begins with a line for each shortfall, and then one
-for each obligation at risk. Once the books are read, it exits with 1 if there's a shortfall and with
-0 if there's none, or with 3 if the output is lost.
+for each obligation at risk. It has a line for each broken promise. Once the books are read, it exits
+with 1 if there's a shortfall and with 0 if there's none, or with 3 if the output is lost.
 
 **Only tested,** mostly on random books and against a separate day-by-day model:
 - That the planner's payments pass the check, and that one is marked as using the cushion only if
   safe cash is below it.
 - That books with no doubtful receipt are planned by their expected balances alone.
+- That a promise is kept when there's cash for it, and that a kept one gets no line in the warnings.
+- That a promise for after the plan changes no payment. In a single run on 20,000 random books with
+  no other promises, the command printed just what it did before there were any.
 - The order of the receipts that a list counts on, and of the obligations at risk.
-- That a payment's reason is the weightiest one, and that a bill which "is due" is. The plan's total
-  cost.
+- That any other reason is the payment's weightiest one, and that a bill which "is due" is. The plan's
+  total cost.
 - Reading the CSV files, and which other items the books accept or refuse.
 - Printing. The command is run on random books, and its lists and warnings are compared with the plan
   and the model. The summary, the reasons and the table of every bill are compared only on fixed
@@ -158,15 +185,19 @@ for each obligation at risk. Once the books are read, it exits with 1 if there's
     500 of a few cents that are split in every way, and 500 that are split in round amounts. Where
     deliveries need the cushion, they compare only the essential stops. On 300 more, no plan of whole
     bills uses less of the cushion. The 500 of whole bills are tried with doubtful receipts too.
-  - On books of up to 24 bills with no credit limits, deliveries and the waiting limit are kept when
-    there's just cash enough for that with no discounts, or with all of them.
+    Those and the 500 of a few cents are also tried with promises.
+  - On books of up to 24 bills with no credit limits, deliveries, promises and the waiting limit are
+    kept when there's just cash enough for that with no discounts, or with all of them.
   - It can report a stop or an overlong wait that some other plan avoids, or use the cushion where
     that plan doesn't. When cash fitted one particular choice of discounts to the cent, a single run
     saw such a stop or wait in up to 4 of 10 books. With 0.5% more cash, that was under 1 in 100.
+  - It can break a promise that some other plan keeps. On 1,000 whole bills under credit limits, with
+    just the cash for the promised ones, it broke about 4 in 100. A single run on 40,000 small books
+    with promises found a better plan for 3, though none that kept more promises.
   - A single run on 60,000 small books with partial payments found a cheaper plan for 2. On books of
     200 to 1,000 bills, a much longer search has saved up to 6% more. Where cash barely meets the
     waiting limit, a plan has cost half as much again as another that met it.
 
 The same books always get the same plan. Over 13 weeks, 200 to 2,000 bills take 2 to 8 seconds, and
-20,000 take 30 to 60. Time grows with the weeks too: 200 bills have taken 13 seconds for 52 weeks,
+20,000 take 30 to 70. Time grows with the weeks too: 200 bills have taken 13 seconds for 52 weeks,
 and 90 for 520. Over 520 weeks, 4,000 doubtful receipts add half a second, and 100,000 add 15 to 20.
