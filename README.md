@@ -117,19 +117,20 @@ The planner (planner, search, moves and draft) only proposes payments. The ledge
 and every plan's payments pass through it. The weekly lists are worked out from the ledger alone.
 
 ## What's proved, and what isn't
-The proofs cover calls that return. That the program doesn't panic, and that it finishes, is only
-tested.
+The proofs say that a plan's payments are safe, and that the plan describes them truly. They don't say
+that the right bills are paid: a plan that paid nobody would meet them all. So items 2 to 6 at the top
+of this page are only tested, as is that the program finishes and doesn't panic. Cash, in every rule
+below, leaves out the late fees and interest that the plan runs up.
 
-**Checked on every plan.** The program panics sooner than give a plan that fails the ledger's check.
-It's proved that for payments which pass it:
+**Checked on every plan.** The ledger checks the payments, and if they fail, the program panics and
+gives no plan. It's proved that for payments which pass:
 - Projected cash is at least zero on the day of each payment and on every later day, after all of
   the listed payrolls and obligations.
 - So is safe cash, on that payment day and each later one.
 - Both are at least the cushion on those days, unless the payment is marked as using the cushion.
-- A payment has that mark only if its supplier is essential, and would stop without it in a week
-  when it delivers. Unless the payment takes a discount, that's its own week, and a supplier who
-  accepts partial payments would stop for a cent less. This judges each payment with the others as
-  they are, so it doesn't say that no other plan would use less of the cushion.
+- A payment has that mark only if an essential supplier would stop delivering without it. Unless it
+  takes a discount, it couldn't be a week later, or a cent less where partial payments are accepted.
+  A plan that paid other bills might still use less of the cushion.
 - No disputed bill is paid, and no bill is paid before it's issued.
 - A supplier who refuses partial payments gets only payments that settle a whole bill.
 - A discount is the supplier's percentage of the bill, rounded down. It's taken only within the
@@ -145,8 +146,8 @@ It's proved that for payments which pass it:
 - A payment that's said to keep deliveries coming, take a discount or avoid late charges does so, and
   one that "can't wait any longer" is for a bill that would be over the limit by the next payment day.
   The interest that's avoided may be less than a cent.
-- A payment that isn't said to keep deliveries coming "was promised" just when the next payment day
-  is after its bill's promised date.
+- A payment's reason is "was promised" only if the next payment day is after its bill's promised
+  date. Every such payment has that reason, or else "keeps deliveries coming".
 - Every promise that falls before the plan ends is either kept by the weekly lists or listed as
   broken, and never both. Nothing else is listed as broken, and the list is in the order entered.
 - Each week lists just the undisputed bills that are left unpaid while they're past due or lose a
@@ -156,26 +157,29 @@ It's proved that for payments which pass it:
 - Each week lists just the suppliers who stop delivering, with their stop costs.
 - An obligation is listed as a shortfall just when the account is overdrawn at the end of its day.
   That much would be missing even if no supplier were paid.
-- Each list counts on just the receipts that the rule above gives. If those have come in full, and no
-  other does worse than its worst, paying it and the earlier lists never overdraws the account on
-  that day or later. If it has an optional payment, it keeps the cushion too. This says nothing of a
-  week with no payments.
+- Each list names just the receipts that it counts on (see "Receipts that may come late or short").
+  If those have come in full, and no other does worse than its worst, paying it and the earlier lists
+  never overdraws the account on that day or later. Unless the list is all from the cushion, it keeps
+  the cushion too. This says nothing of a week with no payments.
 - Just the obligations that are at risk are listed as such, each with what could be missing.
 
 **Proved,** of the command: the list of warnings begins with a line for each shortfall, and then one
 for each obligation at risk. It has a line for each broken promise. Once the books are read, it exits
-with 1 if there's a shortfall and with 0 if there's none, or with 3 if the output is lost.
+with 1 if there's a shortfall and with 0 if there's none, or with 3 if the output is lost. What those
+lines say, and that they're printed, is only tested. So are the warnings about the cushion, essential
+stops and the waiting limit.
 
 **Only tested,** mostly on random books and against a separate day-by-day model:
 - That the planner's payments pass the check, and that one is marked as using the cushion only if
   safe cash is below it.
 - That books with no doubtful receipt are planned by their expected balances alone.
-- That a promise is kept when there's cash for it, and that a kept one gets no line in the warnings.
+- That a promise is kept if there's cash for it after all that the plan pays to essential suppliers
+  and on other promised bills. That a kept one gets no line in the warnings.
 - That a promise for after the plan changes no payment. In a single run on 20,000 random books with
   no other promises, the command printed just what it did before there were any.
 - The order of the receipts that a list counts on, and of the obligations at risk.
-- That any other reason is the payment's weightiest one, and that a bill which "is due" is. The plan's
-  total cost.
+- That a payment is given its weightiest reason, so that one which this week's deliveries need says
+  so. That a bill which "is due" is. The plan's total cost.
 - Reading the CSV files, and which other items the books accept or refuse.
 - Printing. The command is run on random books, and its lists and warnings are compared with the plan
   and the model. The summary, the reasons and the table of every bill are compared only on fixed
@@ -189,11 +193,13 @@ with 1 if there's a shortfall and with 0 if there's none, or with 3 if the outpu
   - On books of up to 24 bills with no credit limits, deliveries, promises and the waiting limit are
     kept when there's just cash enough for that with no discounts, or with all of them.
   - It can report a stop or an overlong wait that some other plan avoids, or use the cushion where
-    that plan doesn't. When cash fitted one particular choice of discounts to the cent, a single run
-    saw such a stop or wait in up to 4 of 10 books. With 0.5% more cash, that was under 1 in 100.
-  - It can break a promise that some other plan keeps. On 1,000 whole bills under credit limits, with
-    just the cash for the promised ones, it broke about 4 in 100. A single run on 40,000 small books
-    with promises found a better plan for 3, though none that kept more promises.
+    that plan doesn't. When cash fitted one particular choice of discounts to the cent, runs by hand
+    saw such a stop or wait in up to 8 of 10 books. With 0.5% more cash, that was under 1 in 100.
+  - **It can break a promise that there's cash to keep,** even on books of about 30 bills. That's been
+    seen where one large promised bill would have to take the place of many small payments to an
+    essential supplier (see REVIEWS.md). On 1,000 whole bills under credit limits, with just the cash
+    for the promised ones, it broke about 4 in 100. A single run on 40,000 small books with promises
+    found a better plan for 3, though none that kept more promises.
   - A single run on 60,000 small books with partial payments found a cheaper plan for 2. On books of
     200 to 1,000 bills, a much longer search has saved up to 6% more. Where cash barely meets the
     waiting limit, a plan has cost half as much again as another that met it.
