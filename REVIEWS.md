@@ -81,3 +81,88 @@ README.md or NOTES.md names each of these, and each was seen. Unless a line says
    to the cent, 80 of 100 books had a stop. With 1.00 more, none did.
 8. **Smaller things.** `--csv payments` says nothing of a stop that costs 5,000 a week, if its supplier
    isn't essential. With cash of 100.01, a list has a payment of 0.01.
+
+## 2027-01-08, a second review, of 8c9fefd
+
+Three more bugs. Two are in how essential suppliers are kept delivering, and one is in the time taken.
+The code hasn't changed since the review above, so its two bugs are still open.
+
+### What was tried
+- Books whose right answer is plain: which bills to pay under a credit limit, and which essential
+  supplier to let stop. These found bugs 1 and 2.
+- 3,000 lifelike books of about 40 bills, each planned again with its rows reordered, and with 5% more
+  cash. See gap 4.
+- 50,000 small books of up to 52 weeks, with mostly essential suppliers, discounts of up to 99.99%, and
+  amounts down to a cent. These looked only for a panic or a hang, and found none.
+- Many bills from one supplier, which found bug 3, and 100,000 obligations, which took 4 s.
+- The example's files cut short at every byte, doubled, swapped, linked, nested, and replaced by the
+  program's output. Other encodings, odd amounts and options, and output to a full disk. A file that's
+  a link out of its folder is refused, with exit code 2.
+
+### Bugs
+README.md says that the search can report a stop that another plan avoids, or use the cushion where it
+doesn't, and cites cash that fits to the cent. Bugs 1 and 2 count all the same: the books are small,
+there are thousands to spare, and most books of these shapes go wrong. The plan warns of each stop and
+of the cushion, so they look unavoidable. Rows are written as in the review above.
+
+**1. An essential supplier stops, or the cushion is spent, when spare cash would keep it delivering.**
+
+    suppliers.csv  Mill,90,,,,,50000,,1000,yes,no
+    bills.csv      Mill,L1,2027-01-04,,5000,,         (10 of these, L1 to L10)
+                   Mill,S1,2027-01-05,,100,,          (10 of these, S1 to S10)
+    --start 2027-01-08 --cash 4500 --cushion 1000
+
+- Right: pay the ten small bills on 01-08. That takes 1,000 of the 3,500 that's spare, and brings Mill
+  within its limit. SPEC.md says that it "pays enough to keep essential suppliers delivering". It's what
+  the program does if the small bills are dated 01-03.
+- Seen: it pays nothing at all, at a cost of 8,000, and warns "Mill is essential, and won't deliver for
+  8 weeks, first on 2027-01-08." If Mill isn't essential, the plan is the same, with no warning.
+- With `--cash 10000 --cushion 6000`, the small bills would leave 9,000. It pays L1 instead, "from the
+  cushion", and leaves 5,000. NOTES.md says that such a payment is no larger than deliveries need.
+- With large bills of 4,600 to 6,000 and small ones of 50 to 150, dated at random, Mill stopped in 87 of
+  100 books. With cash of 9,000 and a cushion of 6,000, the cushion was used in 94. None needed either.
+
+**2. Two essential suppliers are stopped to keep one, at nearly twice the cost.**
+
+    suppliers.csv  Mill,30,,,,,,0,1000,yes,no
+                   Dairy,30,,,,,,0,900,yes,no
+                   Eggs,30,,,,,,0,900,yes,no
+    bills.csv      Mill,M1,2026-12-01,,1000,,         (6 of these, M1 to M6)
+                   Dairy,D1,2026-12-01,,3000,,
+                   Eggs,E1,2026-12-01,,3000,,
+    --start 2027-01-08 --cash 8500 --cushion 1000
+
+- Right: pay Dairy and Eggs, so that only Mill stops, for 8,000. NOTES.md says that if they can't all be
+  kept delivering, "the plan makes their stop costs least". It's what the program does if Mill's 6,000
+  is in one, two or three bills.
+- Seen: it pays the same 6,000 to Mill. Dairy and Eggs both stop for all 8 weeks, for 14,400.
+- With ten Mill bills of 500 to 700, the others' of 2,700 to 3,300, and cash of 7,700, two suppliers
+  stopped in 99 of 100 books.
+
+**3. A client that's far behind with one supplier takes a minute or more to plan.**
+
+    suppliers.csv  Mill,30,,,,,,0,1000,yes,no
+    bills.csv      Mill,M1,2026-12-01,,100,,          (200 of these, M1 to M200)
+    --start 2027-01-08 --cash 3000 --cushion 1000 --weeks 13
+
+- Right: a few seconds. README.md says that over 13 weeks "200 to 2,000 bills take 2 to 8 seconds, and
+  20,000 take 30 to 70". On the same machine, test/large.py's books of 200 and 2,000 took 4 s and 8 s.
+- Seen: 55 s, to pay 20 of the bills. 2,000 bills with cash of 21,000 took 79 s, and 20,000 with 201,000
+  hadn't finished after 6 minutes. Each ran alone. With cash for them all, the 200 take half a second.
+
+### Gaps, for the owner to decide
+Each was seen, and none is in the list above. In the first three, there's one overdue bill of 900, the
+cushion is 100, and the plan pays that bill on 01-08 with no warning.
+
+1. **A point between thousands can shrink a payroll.** Wages of `5.200` are read as 5.20, though `5.201`
+   and `5,200` are refused. Cash of 5,500 is then paid down to 4,600. Should three decimals be refused?
+2. **A receipt that's entered twice is spent twice.** With cash of 1,000 and wages of 1,900 on 01-15,
+   the bill waits if `Hotel,2027-01-12,1000` is there once, and is paid if it's there twice. A repeated
+   bill is refused. Should identical receipts get a warning?
+3. **Payroll can depend on a receipt that comes the same day.** With cash of 1,000, and both wages and a
+   receipt of 1,000 on 01-08, the list counts on nothing, as NOTES.md allows. Also, if no payroll is
+   listed at all, the summary says so, but `--csv payments` doesn't.
+4. **The order of the rows can change a plan a lot.** Of the 3,000 books, reordering changed the cost of
+   essential stops in 10. In 8 others, one order cost over 30% more, at worst 2,009 against 575. In 3,
+   more cash gave a clearly worse plan, at worst 2,302 against 976. NOTES.md says that a good plan is
+   enough, but the worst that README.md cites is half as much again.
