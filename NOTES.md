@@ -1,11 +1,7 @@
 # Notes
 
 ## Open questions about the spec
-- If there isn't cash for every promise, which should be kept? For now the plan breaks as few as it
-  can. So two small ones come before a large one, and one that can still be kept comes before one
-  that's already broken.
-- Should a promise that can't be kept still come ahead of the waiting limit and of any cost? For now it
-  does. Its bill is paid as soon as there's cash, and in part if its supplier accepts that.
+None.
 
 ## Rules that must always hold
 1. No supplier is paid with money that a coming payroll or other fixed obligation needs. Every
@@ -34,6 +30,10 @@
 ## Other rules
 - A promise doesn't outrank rules 1 to 4. A promised payment is optional, so it never uses the cushion,
   and a disputed bill isn't paid even if it was promised. The promise is then reported as broken.
+- If there isn't cash for every promise, the plan breaks as few as it can. So two small ones come before
+  a large one, and one that can still be kept comes before one that's already broken.
+- A broken promise still comes ahead of the waiting limit and any cost. Its bill is paid as soon as
+  there's cash, and in part if its supplier accepts that.
 - Once as few promises as possible are broken, each amount counts by how far past its promise it is.
 - The waiting limit outranks any cost, however large, but not the cushion. A bill that can't be paid
   within the limit without using the cushion waits longer, and the plan says so.
