@@ -138,8 +138,37 @@ pub fn restore_deliveries(edit draft: Draft, supplier: Size, week: Int, bills: [
 // Restores a supplier's deliveries in each week where that's affordable and makes a better plan.
 pub fn keep_delivering(edit draft: Draft, supplier: Size, bills: [Size]) {
   for week in draft.first_open_week..draft.policy.weeks {
-    if draft.accounts[supplier].is_stopped(week) {
+    if may_restore(draft, supplier, week) {
       _ = draft.attempt(trial => restore_deliveries(edit trial, supplier, week, bills))
     }
   }
+}
+
+// Whether a supplier is stopped in a week that has cash for the least that it could need. Paying
+// its bills to find that out would go through every week for each of them.
+fn may_restore(draft: Draft, supplier: Size, week: Int) -> Bool {
+  if not draft.accounts[supplier].is_stopped(week) { return false }
+  if least_to_restore(draft, supplier, week, week) > draft.spare[week] - draft.floor() {
+    return false
+  }
+
+  tightest = week + (draft.spare[week..].find_min_by(cents => cents) else panic("that's a week"))
+  least_to_restore(draft, supplier, week, tightest) <= draft.spare[tightest] - draft.floor()
+}
+
+// Restoring deliveries in a week adds at least this much to what's paid by the week `until`.
+fn least_to_restore(draft: Draft, supplier: Size, week: Int, until: Int) -> Int {
+  account = draft.accounts[supplier]
+  var too_late = 0, payable = 0, paid_anyway = 0, discounts = 0
+  for at in account.bills {
+    item = draft.items[at]
+    if item.owed[week] == 0 or not item.terms.is_payable(week) { continue }
+    if item.terms.stops_deliveries(week) { too_late += item.owed[until] }
+    payable += item.owed[week]
+    paid_anyway += item.owed[week] - item.owed[until]
+    discounts += item.terms.discount_in(week)
+  }
+
+  over_limit = min(payable, -(account.credit_left(week) else 0))
+  max(too_late, over_limit - paid_anyway) - discounts
 }

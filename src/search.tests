@@ -223,9 +223,8 @@ test "on small books, no plan of whole bills keeps the deliveries with less of t
     <= lowest_score(books, 0, unit: 150_000, score: payments => stops_and_cushion(books, payments))
 }
 
-// This relies on its time limit, which it exceeds if time grows with the square of the weeks.
+// This relies on the limit that every test has on its steps, which set_time_limit would lift.
 test "ten years of a supplier who can never be paid enough don't take long to plan" {
-  set_time_limit(60s)
   mill = Supplier { name: "Mill", is_essential: each(true, false) }
   supplier = each(Supplier { ..mill, stop_after_days: 10 }, Supplier { ..mill, credit_limit: 0 })
   var books = books_of([supplier], cash: 100, weeks: 520)
