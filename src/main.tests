@@ -916,3 +916,31 @@ test "a promise for before the bill's issue is refused" with scenarios {
     expect run == refusal("bills.csv: this bill is promised for before it was issued, on line 3")
   })
 }
+
+// What `--csv payments` gives for a plan with these rows.
+fn listing(rows: [Text], warnings: Str = "") -> CommandResult {
+  heading =
+    "date,supplier,invoice,amount,discount,still_owed,reason,uses_cushion,counts_on_receipts"
+  CommandResult { stdout: "{heading}\n{rows.join("\n")}\n", stderr: warnings }
+}
+
+// Rows that differ only in a number from 1 up, which goes between these two parts.
+fn numbered(before: Str, count: Size, after: Str) -> List<Text> {
+  List.filled_by(count, at => "{before}{at + 1}{after}")
+}
+
+test "small bills bring an essential supplier within its limit, where a large one is too much"
+    with scenarios {
+  cash = each("--cash 4500 --cushion 1000", "--cash 10000 --cushion 6000")
+  with_example(() => {
+    run = run_on_promises(
+      "{cash} --weeks 8 --csv payments",
+      ["Mill,90,0.00,0,0.00,0.00,50000.00,,1000.00,yes,no"],
+      numbered("Mill,L", 10, ",2027-01-04,2027-04-04,5000.00,no,")
+        + numbered("Mill,S", 10, ",2027-01-05,2027-04-05,100.00,no,"),
+    )
+
+    expect run
+      == listing(numbered("2027-01-08,Mill,S", 10, ",100.00,0.00,0.00,deliveries,false,false"))
+  })
+}
