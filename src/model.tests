@@ -144,22 +144,37 @@ pub fn with_promises(books: Books, edit rng: Rng) -> Books {
 
 // The same books, with each bill promised by its own one of these dates.
 pub fn promising(books: Books, dates: [time.Date?]) -> Books {
+  var bills = entered_bills(books)
+  for at, date in dates { bills[at].promised = date }
+  with_rows(books, books.suppliers, bills)
+}
+
+// The same books, with their suppliers and bills entered in a random order.
+pub fn shuffled(books: Books, edit rng: Rng) -> Books {
+  var suppliers = copy books.suppliers, bills = entered_bills(books)
+  rng.shuffle(edit suppliers)
+  rng.shuffle(edit bills)
+  with_rows(books, suppliers, bills)
+}
+
+fn entered_bills(books: Books) -> List<Bill> {
+  books.bills.map(bill => Bill {
+    supplier: books.suppliers[bill.supplier].name,
+    invoice: bill.invoice,
+    issued: bill.issued,
+    due: bill.due,
+    amount: bill.amount,
+    is_disputed: bill.is_disputed,
+    promised: bill.promised,
+  })
+}
+
+fn with_rows(books: Books, suppliers: [Supplier], bills: [Bill]) -> Books {
   var changed = Books(books.policy)
-  for supplier in books.suppliers { changed.add_supplier(supplier) }
+  for supplier in suppliers { changed.add_supplier(supplier) }
   for receipt in books.receipts { changed.add_receipt(receipt) }
   for due in books.obligations { changed.add_obligation(due) }
-  for at, bill in books.bills {
-    changed.add_bill(Bill {
-      supplier: books.suppliers[bill.supplier].name,
-      invoice: bill.invoice,
-      issued: bill.issued,
-      due: bill.due,
-      amount: bill.amount,
-      is_disputed: bill.is_disputed,
-      promised: dates[at],
-    })
-  }
-
+  for bill in bills { changed.add_bill(bill) }
   changed
 }
 

@@ -1,0 +1,58 @@
+// Holds the planner to its priorities on books that are too large to try every plan for. Each is
+// built around a plan that's plainly right. The planner searches, so the sets of books are fixed.
+import random { Rng }
+import ./books { Amount, Books, Supplier }
+import ./model { is_stopped, judge, shuffled }
+import ./planner { choose }
+import ./samples { books_of, owe, receive }
+
+// Amounts in cents, each within a fifth of this many dollars.
+fn about(edit rng: Rng, count: Int, dollars: Int) -> List<Int> {
+  List.filled_by(count, _ => rng.between(80 * dollars, 120 * dollars))
+}
+
+// Books that start with just their cushion.
+fn with_cushion(suppliers: [Supplier], weeks: Int) -> Books {
+  books_of(suppliers, cash: 6000, cushion: 6000, weeks, wait_limit: 60)
+}
+
+test "a supplier delivers, with the cushion whole, if spare cash would meet its credit limit" {
+  set_time_limit(120s)
+  var rng = random.new(u64(each(0..40)))
+  large = about(edit rng, rng.between(3, 10), 5000)
+  small = about(edit rng, rng.between(10, 20), 100)
+  over_limit = large[..rng.below(2)].sum() + small[rng.below(4)..].sum()
+  mill = Supplier {
+    name: "Mill",
+    credit_limit: Amount.units(large.sum() + small.sum() - over_limit),
+    stop_cost: 1000,
+    is_essential: rng.chance(0.8),
+  }
+
+  var books = with_cushion([mill], weeks: 3)
+  for cents in large + small {
+    owe(edit books, "Mill", Amount.units(cents), rng.between(50, 90))
+  }
+
+  receive(edit books, Amount.units(over_limit + rng.between(1000, 200_000)), on: 0)
+  entered = shuffled(books, edit rng)
+  payments = choose(entered).payments
+  expect [0, 1, 2].all(week => not is_stopped(entered, payments, 0, week))
+  expect payments.all(payment => payment.is_optional)
+}
+
+test "one large bill meets a credit limit for several weeks, if small ones first would cost more" {
+  set_time_limit(120s)
+  var rng = random.new(u64(each(0..10)))
+  large = about(edit rng, 10, 5000)
+  small = about(edit rng, 40, 60)
+  limit = Amount.units(large.sum())
+  var books = with_cushion([Supplier { name: "Mill", credit_limit: limit, is_essential: true }], 3)
+  for cents in large + small { owe(edit books, "Mill", Amount.units(cents), due: 90) }
+  owe(edit books, "Mill", Amount.units(large[0] - small.sum()), 90, issued: 15)
+  receive(edit books, Amount.units(large[0] + 1000), on: 0)
+  entered = shuffled(books, edit rng)
+  payments = choose(entered).payments
+  expect judge(entered, payments).essential_stops == 0
+  expect payments.all(payment => payment.is_optional)
+}
