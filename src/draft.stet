@@ -114,6 +114,10 @@ pub fn Draft.short_week(self) -> Int? {
   none
 }
 
+pub fn Draft.essential_suppliers(self) -> List<Size> {
+  List.filled_by(@accounts.size, at => Size(at)).filter(at => @accounts[at].supplier.is_essential)
+}
+
 pub fn Account.credit_left(self, week: Int) -> Int? { @standings[week].credit_left(@supplier) }
 pub fn Account.is_stopped(self, week: Int) -> Bool { @standings[week].is_stopped(@supplier) }
 pub fn Account.has_stop(self) -> Bool { @standings.any(standing => standing.is_stopped(@supplier)) }
@@ -161,13 +165,17 @@ fn Draft.rank(self) -> [i128; 9] {
   }
 }
 
-// Compares two drafts of one stage by essential deliveries, and then by the cushion, or by promises
-// and the waiting limit. Unlike their cost, those can be judged before the rest of the cash is
+// The entries of the rank for essential deliveries, and then for the cushion, or for promises and
+// the waiting limit. Unlike a plan's cost, those can be judged before the rest of the cash is
 // spent.
-pub fn Draft.protects_more(self, other: Draft) -> Bool {
-  entries = if @stage is :essentials { 3 } else { 5 }
-  @rank()[..entries] < other.rank()[..entries]
+fn Draft.unprotected(self) -> List<i128> {
+  copy @rank()[..if @stage is :essentials { 3 } else { 5 }]
 }
+
+pub fn Draft.protects_all(self) -> Bool { @unprotected().all(harm => harm == 0) }
+
+// Compares two drafts of one stage.
+pub fn Draft.protects_more(self, other: Draft) -> Bool { @unprotected() < other.unprotected() }
 
 // Makes a change, and keeps it only if the plan is then affordable and better.
 pub fn Draft.attempt(edit self, change: fn(edit Draft)) -> Bool {

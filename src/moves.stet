@@ -1,5 +1,6 @@
 // The changes that the planner makes to a draft. None of them touches a week that's closed.
 
+import ./cover { Offer }
 import ./draft { Draft }
 
 // What a bill's payments have to go on achieving when they're put off. Those after `deliveries`
@@ -18,6 +19,11 @@ pub fn postpone(edit draft: Draft, at: Size, keep: Keep) {
   }
 
   draft.reschedule(at, owed)
+}
+
+// Does the same for each of a supplier's bills.
+pub fn postpone_all(edit draft: Draft, supplier: Size, keep: Keep) {
+  for at in copy draft.accounts[supplier].bills { postpone(edit draft, at, keep) }
 }
 
 // The most that could be owed on a bill in one week, without losing what's to be kept.
@@ -142,6 +148,43 @@ pub fn keep_delivering(edit draft: Draft, supplier: Size, bills: [Size]) {
       _ = draft.attempt(trial => restore_deliveries(edit trial, supplier, week, bills))
     }
   }
+}
+
+// Does the same with the bills that take least cash. Until the week `ahead`, it picks from those
+// that will take least then, since one large bill may do for several weeks.
+pub fn deliver_cheaply(edit draft: Draft, supplier: Size, ahead: Int = 0) {
+  for week in draft.first_open_week..draft.policy.weeks {
+    if not may_restore(draft, supplier, week) { continue }
+    bills = cheapest_bills(draft, supplier, max(week, ahead))
+    _ = draft.attempt(trial => restore_deliveries(edit trial, supplier, week, bills))
+  }
+}
+
+// The bills to restore a supplier's deliveries from, in the order that takes least cash. Those that
+// are paid anyway come first.
+fn cheapest_bills(draft: Draft, supplier: Size, week: Int) -> List<Size> {
+  account = draft.accounts[supplier]
+  bills = account.bills.filter(at => {
+    item = draft.items[at]
+    item.terms.stops_deliveries(week) or item.settled_week() < draft.policy.weeks
+  })
+
+  if account.supplier.accepts_partial { return bills + account.bills }
+
+  var over_limit = -(account.credit_left(week) else return bills), offers = List<Offer>()
+  listed = Set.of(bills)
+  for at in account.bills {
+    item = draft.items[at]
+    clears = item.owed[week]
+    if clears == 0 or not item.terms.is_payable(week) { continue }
+    if listed.has(at) {
+      over_limit -= clears
+    } else {
+      offers.push(Offer { bill: at, clears, costs: clears - item.terms.discount_in(week) })
+    }
+  }
+
+  bills + cover.cheapest(offers, over_limit)
 }
 
 // Whether a supplier is stopped in a week that has cash for the least that it could need. Paying

@@ -13,6 +13,7 @@ pub fn choose(books: Books) -> Ledger {
   plan_essentials(edit draft)
   search.improve(edit draft)
   polish_essentials(edit draft)
+  rethink_essentials(edit draft)
 
   draft.begin(:remainder)
   meet_deadlines(edit draft)
@@ -29,12 +30,7 @@ pub fn choose(books: Books) -> Ledger {
 // Pays essential suppliers as little and as late as keeps them delivering. If there isn't enough
 // for all of them, those whose stop costs most come first.
 fn plan_essentials(edit draft: Draft) {
-  var suppliers = List<Size>()
-  for at, account in draft.accounts {
-    if account.supplier.is_essential { suppliers.push(at) }
-  }
-
-  suppliers.sort_by(at => -draft.accounts[at].supplier.stop_cost)
+  suppliers = draft.essential_suppliers().sorted_by(at => -draft.accounts[at].supplier.stop_cost)
   var discounted = draft
   deliver_with_discounts(edit discounted, suppliers)
   for supplier in suppliers {
@@ -72,6 +68,24 @@ fn polish_essentials(edit draft: Draft) {
       if draft.attempt(trial => { _ = moves.take_discount(edit trial, at) }) { has_improved = true }
     }
   }
+}
+
+// The search trades a few bills at a time, and it may take many to end a stop or to spare the
+// cushion. So if either is left, this chooses all of a supplier's payments afresh.
+fn rethink_essentials(edit draft: Draft) {
+  if draft.protects_all() { return }
+  before = draft
+  for supplier in before.essential_suppliers() {
+    for ahead in [0, before.policy.weeks - 1] {
+      _ = draft.attempt(trial => {
+        moves.postpone_all(edit trial, supplier, :nothing)
+        moves.deliver_cheaply(edit trial, supplier, ahead)
+      })
+    }
+  }
+
+  if draft.protects_more(before) { search.improve(edit draft, :brief) }
+  polish_essentials(edit draft)
 }
 
 // Sets cash aside for each bill on the last payment day for its promise, and then on the last one
@@ -147,6 +161,7 @@ fn spend_on(edit draft: Draft, use: Use) {
     :deliveries(supplier) => {
       bills = copy draft.accounts[supplier].bills
       moves.keep_delivering(edit draft, supplier, bills)
+      moves.deliver_cheaply(edit draft, supplier)
     }
   }
 }

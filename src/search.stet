@@ -14,6 +14,12 @@ const seed = 1
 // that takes a few seconds. Every bill gets a fair share however many there are.
 fn effort_for(bills: Size) -> Int { max(3000 * bills, min(100 * bills * bills, 4_000_000)) }
 
+// A draft that has been searched already, and then changed in part, gets less of that effort.
+pub table Length | percent: Int {
+  full           | 100
+  brief          | 15
+}
+
 // Restoring deliveries goes through a supplier's bills again for each week, so in a long plan it
 // counts for more. Otherwise time would grow with the square of the weeks.
 const weeks_per_effort = 13
@@ -26,7 +32,7 @@ type Search {
   effort_left: Int,
 }
 
-pub fn improve(edit draft: Draft) {
+pub fn improve(edit draft: Draft, length: Length = :full) {
   var bills = List<Size>()
   for at, item in draft.items {
     is_in_stage = draft.stage is :remainder or draft.accounts[item.supplier].supplier.is_essential
@@ -34,7 +40,8 @@ pub fn improve(edit draft: Draft) {
   }
 
   if draft.first_open_week == draft.policy.weeks { return }
-  var search = Search { rng: random.new(seed), effort_left: effort_for(bills.size), bills }
+  effort_left = effort_for(bills.size) * length.percent / 100
+  var search = Search { rng: random.new(seed), effort_left, bills }
   while search.effort_left > 0 { _ = draft.attempt(trial => search.trade(edit trial)) }
 }
 
