@@ -944,3 +944,35 @@ test "small bills bring an essential supplier within its limit, where a large on
       == listing(numbered("2027-01-08,Mill,S", 10, ",100.00,0.00,0.00,deliveries,false,false"))
   })
 }
+
+test "a heading that's nearly at_least is refused, so that payroll's money isn't spent"
+    with scenarios {
+  with_example(() => {
+    run = run_on_rows(
+      "--cash 1000.00 --cushion 100.00 --weeks 3 --csv payments",
+      ["Oven,30,0.00,0,0.00,0.00,,,0.00,no,no"],
+      ["Oven,1094,2026-12-01,2026-12-31,900.00,no"],
+      ["name,date,amount,latest,At least", "Sales,2027-01-12,1000.00,,0.00"],
+      ["Wages,2027-01-15,1000.00,yes"],
+    )
+
+    expect run == near_miss("receipts", "At least", "at_least")
+  })
+}
+
+test "a heading that's nearly promised is refused, so that no promise is dropped" with scenarios {
+  with_example(() => {
+    write_sheet("suppliers", suppliers, ["Oven,30,0.00,0,0.00,0.00,,,0.00,no,no"])
+    write_sheet("bills", "supplier,invoice,issued,due,amount,disputed,Promise date", [
+      "Oven,1094,2027-01-04,2027-02-03,900.00,no,2027-01-11",
+    ])
+
+    expect run_command("in --start 2027-01-08 --cash 1000 --cushion 100 --weeks 3 --csv payments")
+      == near_miss("bills", "Promise date", "promised")
+  })
+}
+
+fn near_miss(sheet: Str, heading: Str, column: Str) -> CommandResult {
+  advice = "spell it that way, or rename it"
+  refusal("{sheet}.csv: the heading \"{heading}\" looks like {column}: {advice}")
+}
