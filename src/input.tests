@@ -118,3 +118,15 @@ test "a mistake is reported with its sheet and line" {
       "suppliers.csv: discount_percent: must be at least 0 and less than 100, on line 2",
     ]
 }
+
+test "other extra columns are ignored, even if another sheet would refuse them" {
+  expect [
+    complaint(
+      :bills,
+      "supplier,invoice,issued,due,amount,disputed,promsed,proémise,latest,at least",
+    ),
+    complaint(:receipts, "name,date,amount,late,least,promise"),
+    complaint(:obligations, "name,date,amount,payroll,promise,latest date,at least"),
+    complaint(:suppliers, "promise,latest date,at least,{supplier_header}"),
+  ].all(message => message == "accepted")
+}

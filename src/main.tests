@@ -976,3 +976,40 @@ fn near_miss(sheet: Str, heading: Str, column: Str) -> CommandResult {
   advice = "spell it that way, or rename it"
   refusal("{sheet}.csv: the heading \"{heading}\" looks like {column}: {advice}")
 }
+
+// Writes a word in any mix of cases, with anything but letters inside it and anything around it.
+fn disguised(word: Str, edit rng: random.Rng) -> Text {
+  fillers = ["", "", "", " ", "_", "-", ".", "2", "\u{a0}", "\u{200b}", "—"]
+  ends = ["", " date", "Com", "d ", " (€)", "é"]
+  var heading = "{rng.choice(ends) else ""}"
+  for letter in word.chars {
+    heading.add(if rng.chance(0.5) { "{letter}" } else { "{letter}".upper_ascii() })
+    heading.add(rng.choice(fillers) else "")
+  }
+
+  heading + (rng.choice(ends) else "")
+}
+
+test "a heading with an optional column's letters gets no plan, unless that column is there" (
+  seed: u64,
+) with scenarios {
+  (sheet, required, word, column) = each(
+    ("bills", bills.lines()[0], "promise", "promised"),
+    ("receipts", "name,date,amount,at_least", "latest", "latest"),
+    ("receipts", "name,date,amount,latest", "atleast", "at_least"),
+  )
+
+  var rng = random.new(seed)
+  heading = disguised(word, edit rng)
+  with_example(() => {
+    write_sheet(sheet, "{required},{heading}", [])
+    run = run_command("in {policy} --cash 100000")
+    if heading.trim().lower_ascii() == column {
+      expect run.exit_code == 0
+    } else {
+      expect run == near_miss(sheet, heading, column)
+      write_sheet(sheet, "{heading},{required}, {column.upper_ascii()}", [])
+      expect run_command("in {policy} --cash 100000").exit_code == 0
+    }
+  })
+}
