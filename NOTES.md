@@ -26,6 +26,7 @@ None.
     doubt changes none of their payments.
 14. Every promise that falls before the plan ends is either kept or reported, and never both.
 15. Allowing for promises changes nothing in the plan for books that have none.
+16. A heading that's nearly an optional column's, by the rule in README.md, never gets a plan.
 
 ## Other rules
 - A promise doesn't outrank rules 1 to 4. A promised payment is optional, so it never uses the cushion,

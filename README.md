@@ -36,6 +36,15 @@ dates as 2027-01-08, amounts as 1234.50, and yes or no for the rest.
 | receipts.csv | `name`, `date`, `amount`, `latest`?, `at_least`? |
 | obligations.csv | `name`, `date`, `amount`, `payroll`? |
 
+A heading may be in any case, with spaces around it. One that's nearly an optional column's is refused
+as bad input, with the right spelling. Taking only its letters, and ignoring case, it's refused if:
+- the bills have no `promised` column, and it contains "promise";
+- the receipts have no `latest` column, and it contains "latest";
+- the receipts have no `at_least` column, and it contains "atleast".
+
+So "Promise date" and "At least" are caught. **Other misspellings go unnoticed:** a column that's
+headed `promsed` or `minimum` is ignored like any other extra one.
+
 A supplier stops delivering while it's owed more than `credit_limit`, or while a bill is more than
 `stop_after_days` past due. `stop_cost` is what a week of that costs the business. A blank `due` is
 `net_days` after `issued`. Give each payroll a row of its own, including the first one after the last
@@ -57,14 +66,13 @@ warning, which doesn't change the exit code.
     Oven Repair 1094 was promised by 2027-01-07, and isn't paid by then.
 
 A promise for the first payment day after the plan, or later, changes nothing and gets no warning.
-Check how the heading is spelled, since a column that's called `promise` is ignored.
 
 ## Receipts that may come late or short
 
 `latest` is the last day that a receipt may come, by default its date. `at_least` is the least that
 will come, by default its amount, and may be 0. At its *worst*, a receipt brings `at_least` on
 `latest`, and it's *doubtful* if that isn't what's expected. The summary counts the doubtful ones.
-Check that row, since a column with a misspelled heading is ignored.
+Check that row, since not every misspelled heading is caught.
 
 Payments come out of *safe cash*. On a payment day, that's the lowest balance from then on, with its
 list and the earlier ones paid, taking receipts dated before that day as expected, and all others at
@@ -180,7 +188,7 @@ stops and the waiting limit.
 - The order of the receipts that a list counts on, and of the obligations at risk.
 - That a payment is given its weightiest reason, so that one which this week's deliveries need says
   so. That a bill which "is due" is. The plan's total cost.
-- Reading the CSV files, and which other items the books accept or refuse.
+- Reading the CSV files, which headings are refused, and which other items the books accept or refuse.
 - Printing. The command is run on random books, and its lists and warnings are compared with the plan
   and the model. The summary, the reasons and the table of every bill are compared only on fixed
   books.

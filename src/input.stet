@@ -1,9 +1,10 @@
 // Reads the books from CSV. Every column has to be there even if its cells are blank, so that a
 // misspelled heading such as "disputd" can't get a bill paid. Only a bill's promise and a
-// receipt's worst case may be left out.
+// receipt's worst case may be left out, and then no other heading may look like theirs.
 
 import csv
 import time { Date }
+import unicode
 import ./books { Amount, Bill, Books, Days, Obligation, Percent, Receipt, Supplier }
 
 // In the order that they have to be read, since a bill names its supplier.
@@ -44,7 +45,12 @@ data BillRow {
 data ObligationRow { name: Text, date: Date, amount: Amount, payroll: Bool? }
 data ReceiptRow { name: Text, date: Date, amount: Amount, latest: Date?, at_least: Amount? }
 
-const optional_columns: [Str] = ["promised", "latest", "at_least"]
+// A heading that contains these letters was probably meant for the column.
+table OptionalColumn | letters: Str {
+  promised           | "promise"
+  latest             | "latest"
+  at_least           | "atleast"
+}
 
 SupplierRow is csv.Csv
 BillRow is csv.Csv
@@ -56,6 +62,8 @@ pub fn read_sheet(edit books: Books, sheet: Sheet, text: Str) {
   add_rows(edit books, sheet, text) catch e {
     message = match e {
       MissingColumn(column) => "there's no column called {column.name}"
+      NearMiss(miss) => "the heading \"{miss.heading}\" looks like {miss.column.name}: "
+        + "spell it that way, or rename it"
       Refused(row) => "{row.problem.message}, on line {row.line}"
       csv.ParseError(error) => error.text()
       csv.RecordError(error) => error.text()
@@ -83,15 +91,22 @@ fn add_rows(edit books: Books, sheet: Sheet, text: Str) {
 }
 
 type MissingColumn { name: Text }
+type NearMiss { heading: Text, column: OptionalColumn }
 type Refused { line: Size, problem: books.Problem }
 
 fn each_row<Row: csv.Csv + Owned>(text: Str, add: fn(Row) fails books.Problem) {
   var reader = csv.named_reader(text, ',')
+  headings = copy reader.names
   reader.rename_columns(name => name.trim().lower_ascii())
   for name in csv.column_names<Row>() {
-    if not reader.names.has(name) and not optional_columns.has(name) { fail MissingColumn { name } }
+    if reader.names.has(name) { continue }
+    column = OptionalColumn.from_name(name) else fail MissingColumn { name }
+    for heading in headings {
+      if letters_of(heading).contains(column.letters) { fail NearMiss { heading, column } }
+    }
   }
 
+  optional_columns: List<Str> = OptionalColumn.all.map(column => column.name)
   while reader.next() {
     if reader.row.all(cell => cell.is_blank()) { continue }
     row = reader.decode<Row>(csv.RecordOptions {
@@ -101,6 +116,16 @@ fn each_row<Row: csv.Csv + Owned>(text: Str, add: fn(Row) fails books.Problem) {
 
     add(row) catch problem { fail Refused { line: reader.line, problem } }
   }
+}
+
+// Keeps only a heading's letters, without their case.
+fn letters_of(heading: Str) -> Text {
+  var letters = ""
+  for character in unicode.fold_full(heading).chars {
+    if unicode.is_letter(character) { letters.push_char(character) }
+  }
+
+  letters
 }
 
 fn supplier_of(row: SupplierRow) -> Supplier {
