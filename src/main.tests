@@ -1013,3 +1013,27 @@ test "a heading with an optional column's letters gets no plan, unless that colu
     }
   })
 }
+
+test "one essential supplier is stopped to keep two, if that costs less" with scenarios {
+  with_example(() => {
+    run = run_on_promises(
+      "--cash 7500 --cushion 1000 --weeks 8 --csv payments",
+      [
+        "Mill,30,0.00,0,0.00,0.00,,0,1000.00,yes,no",
+        "Dairy,30,0.00,0,0.00,0.00,,0,900.00,yes,no",
+        "Eggs,30,0.00,0,0.00,0.00,,0,900.00,yes,no",
+      ],
+      numbered("Mill,M", 6, ",2026-12-01,2026-12-31,1000.00,no,") + [
+        "Dairy,D1,2026-12-01,2026-12-31,3000.00,no,", "Eggs,E1,2026-12-01,2026-12-31,3000.00,no,",
+      ],
+    )
+
+    expect run == listing(
+      [
+        "2027-01-08,Dairy,D1,3000.00,0.00,0.00,deliveries,false,false",
+        "2027-01-08,Eggs,E1,3000.00,0.00,0.00,deliveries,false,false",
+      ],
+      "warning: Mill is essential, and won't deliver for 8 weeks, first on 2027-01-08.\n",
+    )
+  })
+}
