@@ -56,3 +56,39 @@ test "one large bill meets a credit limit for several weeks, if small ones first
   expect judge(entered, payments).essential_stops == 0
   expect payments.all(payment => payment.is_optional)
 }
+
+// Tries every choice of whom to pay in full. Each supplier is what it's owed and its stop cost.
+fn least_stop_cost(suppliers: [(Int, Int)], cash: Int) -> Int {
+  (owed, stop_cost) = suppliers.first() else return 0
+  if_stopped = stop_cost + least_stop_cost(suppliers[1..], cash)
+  if owed > cash { return if_stopped }
+  min(if_stopped, least_stop_cost(suppliers[1..], cash - owed))
+}
+
+test "if essential suppliers can't all be paid, no other choice of them has cheaper stops" {
+  set_time_limit(120s)
+  var rng = random.new(u64(each(0..40)))
+  var books = books_of([], weeks: 3), debts = List<(Int, Int)>()
+  for at in 0..rng.between(3, 6) {
+    count = if rng.chance(0.5) { 1 } else { rng.between(6, 12) }
+    bills = about(edit rng, count, rng.between(2000, 7000) / count)
+    stop_cost = rng.between(80_000, 110_000)
+    supplier = Supplier { name: "{at}", stop_cost: Amount.units(stop_cost), is_essential: true }
+    books.add_supplier(
+      if rng.chance(0.7) {
+        Supplier { ..supplier, stop_after_days: 0 }
+      } else {
+        Supplier { ..supplier, credit_limit: 0 }
+      }
+    )
+
+    for cents in bills { owe(edit books, "{at}", Amount.units(cents), due: -8) }
+    debts.push((bills.sum(), stop_cost))
+  }
+
+  cash = debts.sum(each => each.0) * rng.between(40, 70) / 100
+  receive(edit books, Amount.units(cash), on: 0)
+  entered = shuffled(books, edit rng)
+  expect judge(entered, choose(entered).payments).essential_stop_cost
+    == 3 * least_stop_cost(debts, cash)
+}
