@@ -1033,7 +1033,9 @@ test "one essential supplier is stopped to keep two, if that costs less" with sc
         "2027-01-08,Dairy,D1,3000.00,0.00,0.00,deliveries,false,false",
         "2027-01-08,Eggs,E1,3000.00,0.00,0.00,deliveries,false,false",
       ],
-      "warning: Mill is essential, and won't deliver for 8 weeks, first on 2027-01-08.\n",
+      "warning: Mill is essential, and won't deliver for 8 weeks, first on 2027-01-08.\n"
+        + numbered("warning: Mill M", 6, " waits beyond the limit, from the week of 2027-02-26.\n")
+          .join(""),
     )
   })
 }

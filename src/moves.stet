@@ -150,10 +150,10 @@ pub fn keep_delivering(edit draft: Draft, supplier: Size, bills: [Size]) {
   }
 }
 
-// Does the same with the bills that take least cash. Until the week `ahead`, it picks from those
-// that will take least then, since one large bill may do for several weeks.
-pub fn deliver_cheaply(edit draft: Draft, supplier: Size, ahead: Int = 0) {
-  for week in draft.first_open_week..draft.policy.weeks {
+// Does the same with the bills that take least cash, up to any `end`. Until the week `ahead`, it
+// picks from those that will take least then, since one large bill may do for several weeks.
+pub fn deliver_cheaply(edit draft: Draft, supplier: Size, ahead: Int = 0, end: Int? = none) {
+  for week in draft.first_open_week..(end else draft.policy.weeks) {
     if not may_restore(draft, supplier, week) { continue }
     bills = cheapest_bills(draft, supplier, max(week, ahead))
     _ = draft.attempt(trial => restore_deliveries(edit trial, supplier, week, bills))

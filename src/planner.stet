@@ -71,7 +71,8 @@ fn polish_essentials(edit draft: Draft) {
 }
 
 // The search trades a few bills at a time, and it may take many to end a stop or to spare the
-// cushion. So if either is left, this chooses all of a supplier's payments afresh.
+// cushion. So if either is left, this chooses each supplier's payments afresh, and then who is
+// paid.
 fn rethink_essentials(edit draft: Draft) {
   if draft.protects_all() { return }
   before = draft
@@ -82,6 +83,10 @@ fn rethink_essentials(edit draft: Draft) {
         moves.deliver_cheaply(edit trial, supplier, ahead)
       })
     }
+  }
+
+  if before.accounts.any(account => account.supplier.is_essential and account.has_stop()) {
+    search.trade_suppliers(edit draft)
   }
 
   if draft.protects_more(before) { search.improve(edit draft, :brief) }

@@ -24,6 +24,8 @@ pub table Length | percent: Int {
 // counts for more. Otherwise time would grow with the square of the weeks.
 const weeks_per_effort = 13
 
+const trades_per_pair = 30  // How often whole suppliers are traded, for each pair of them.
+
 const max_picks = 60  // How many bills a trade looks at for the cash that it needs.
 
 type Search {
@@ -32,16 +34,20 @@ type Search {
   effort_left: Int,
 }
 
-pub fn improve(edit draft: Draft, length: Length = :full) {
+fn Search.new(draft: Draft, length: Length) -> Search {
   var bills = List<Size>()
   for at, item in draft.items {
     is_in_stage = draft.stage is :remainder or draft.accounts[item.supplier].supplier.is_essential
     if is_in_stage and item.terms.is_payable(draft.policy.weeks - 1) { bills.push(at) }
   }
 
-  if draft.first_open_week == draft.policy.weeks { return }
   effort_left = effort_for(bills.size) * length.percent / 100
-  var search = Search { rng: random.new(seed), effort_left, bills }
+  Search { rng: random.new(seed), effort_left, bills }
+}
+
+pub fn improve(edit draft: Draft, length: Length = :full) {
+  if draft.first_open_week == draft.policy.weeks { return }
+  var search = Search(draft, length)
   while search.effort_left > 0 { _ = draft.attempt(trial => search.trade(edit trial)) }
 }
 
@@ -137,7 +143,44 @@ fn Search.refill(edit self, edit draft: Draft, bills: [Size]) {
 
 fn Search.shuffled_bills(edit self, draft: Draft, supplier: Size) -> List<Size> {
   var bills = copy draft.accounts[supplier].bills
-  @effort_left -= bills.size * draft.policy.weeks.ceil_div(weeks_per_effort)
+  @count_restoring(draft, supplier)
   @rng.shuffle(edit bills)
   bills
+}
+
+// Improves the choice of which essential suppliers deliver. Giving up one of a supplier's bills
+// stops it as surely as giving up them all, so trades of a few bills seldom change that choice.
+pub fn trade_suppliers(edit draft: Draft) {
+  suppliers = draft.essential_suppliers()
+  var search = Search(draft, :brief)
+  for _ in 0..trades_per_pair * suppliers.size * suppliers.size {
+    if search.effort_left <= 0 { break }
+    _ = draft.attempt(trial => search.trade_whole(edit trial, suppliers))
+  }
+}
+
+// Pays some suppliers nothing, and then offers the cash to all who are stopped, in a random order.
+fn Search.trade_whole(edit self, edit draft: Draft, take suppliers: List<Size>) {
+  @effort_left -= suppliers.size
+  @rng.shuffle(edit suppliers)
+  for supplier in suppliers[..@rng.between(1, @rng.between(1, suppliers.size))] {
+    moves.postpone_all(edit draft, supplier, :nothing)
+  }
+
+  // It may be best for several to deliver at first, so each has a turn at the early weeks.
+  @rng.shuffle(edit suppliers)
+  weeks = draft.policy.weeks
+  for end in [@rng.between(1, weeks), weeks] {
+    for supplier in suppliers {
+      if not draft.accounts[supplier].has_stop() { continue }
+      @count_restoring(draft, supplier)
+      ahead = if @rng.chance(0.5) { 0 } else { @rng.below(end) }
+      moves.deliver_cheaply(edit draft, supplier, ahead, end)
+    }
+  }
+}
+
+fn Search.count_restoring(edit self, draft: Draft, supplier: Size) {
+  @effort_left -= draft.accounts[supplier].bills.size
+    * draft.policy.weeks.ceil_div(weeks_per_effort)
 }
