@@ -1039,3 +1039,26 @@ test "one essential supplier is stopped to keep two, if that costs less" with sc
     )
   })
 }
+
+test "over 52 weeks, a promise or the waiting limit still comes ahead of essential discounts"
+    with scenarios {
+  set_time_limit(120s)
+  (oven, reason) = each(
+    ("Oven,1094,2027-01-04,2027-02-03,6000.00,no,2027-01-11", "promised"),
+    ("Oven,1094,2026-10-12,2026-11-11,6000.00,no,", "wait_limit"),
+  )
+
+  with_example(() => {
+    run = run_on_promises(
+      "--cash 7000 --cushion 1000 --weeks 52 --csv payments",
+      ["Mill,14,3.00,10,0.00,0.00,,0,1000.00,yes,no", "Oven,30,0.00,0,0.00,0.00,,,0.00,no,no"],
+      numbered("Mill,M", 60, ",2027-01-01,2027-01-15,100.00,no,") + [oven],
+      ["Sales,2027-01-15,50000.00,,"],
+    )
+
+    expect run == listing(
+      ["2027-01-08,Oven,1094,6000.00,0.00,0.00,{reason},false,false"]
+        + numbered("2027-01-15,Mill,M", 60, ",100.00,0.00,0.00,deliveries,false,false")
+    )
+  })
+}
