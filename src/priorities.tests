@@ -1,8 +1,8 @@
 // Holds the planner to its priorities on books that are too large to try every plan for. Each is
 // built around a plan that's plainly right. The planner searches, so the sets of books are fixed.
 import random { Rng }
-import ./books { Amount, Books, Supplier }
-import ./model { is_stopped, judge, shuffled }
+import ./books { Amount, Books, Percent, Supplier }
+import ./model { Verdict, is_stopped, judge, shuffled }
 import ./planner { choose }
 import ./samples { books_of, owe, receive }
 
@@ -91,4 +91,47 @@ test "if essential suppliers can't all be paid, no other choice of them has chea
   entered = shuffled(books, edit rng)
   expect judge(entered, choose(entered).payments).essential_stop_cost
     == 3 * least_stop_cost(debts, cash)
+}
+
+// Adds a bill that's promised in this week, or else that would pass the waiting limit in it.
+fn owe_by(edit books: Books, supplier: Str, cents: Int, week: Int, is_promised: Bool) {
+  if is_promised {
+    owe(edit books, supplier, Amount.units(cents), due: 900, promised: 7 * week + 3)
+  } else {
+    owe(edit books, supplier, Amount.units(cents), due: 7 * week + 3 - books.policy.wait_limit)
+  }
+}
+
+fn protects_all(books: Books) -> Bool {
+  payments = choose(books).payments
+  Verdict { ..judge(books, payments), cost: 0 } == Verdict {}
+    and payments.all(payment => payment.is_optional)
+}
+
+test "however long the plan, no discount takes the cash for a promise or the waiting limit" {
+  set_time_limit(120s)
+  var rng = random.new(u64(each(0..16)))
+  mill = Supplier {
+    name: "Mill",
+    discount: Percent.units(100 * rng.between(3, 20)),
+    discount_days: 10,
+    stop_after_days: 0,
+    is_essential: rng.chance(0.8),
+  }
+
+  var books = with_cushion([mill, Supplier { name: "Oven" }], weeks: rng.between(10, 60))
+  week = rng.below(3)
+  bills = about(edit rng, rng.between(30, 50), 100)
+  for cents in bills {
+    owe(edit books, "Mill", Amount.units(cents), 7 * week + 7, issued: -7)
+  }
+
+  // There may be cash for everyone only if a few of the discounts are taken.
+  oven = bills.sum() * rng.between(80, 110) / 100
+  few = bills[..rng.below(2) * 8]
+  owe_by(edit books, "Oven", oven, week, is_promised: rng.chance(0.5))
+  receive(edit books, Amount.units(oven + 2 * few.sum()), on: 0)
+  discounts = few.sum(cents => cents * mill.discount.units / 10_000)
+  receive(edit books, Amount.units(bills.sum() - 2 * few.sum() - discounts), on: 7 * week + 7)
+  expect protects_all(shuffled(books, edit rng))
 }
