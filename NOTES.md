@@ -27,6 +27,9 @@ None.
 14. Every promise that falls before the plan ends is either kept or reported, and never both.
 15. Allowing for promises changes nothing in the plan for books that have none.
 16. A heading that's nearly an optional column's, by the rule in README.md, never gets a plan.
+17. No essential supplier stops, and no cushion is used, where spare cash would plainly keep it
+    delivering. README.md says what can be missed.
+18. Saving money never comes ahead of a promise or the waiting limit, however long the plan.
 
 ## Other rules
 - A promise doesn't outrank rules 1 to 4. A promised payment is optional, so it never uses the cushion,

@@ -1,7 +1,44 @@
 // Finds cash for bills that have a deadline, which is a promise or the waiting limit.
 
 import ./draft { Draft }
-import ./moves
+import ./moves { Keep }
+
+// A large book may miss thousands of deadlines. Once it has gone through this many bills to make
+// room for them, `meet` gives the rest only the cash that's spare.
+const max_effort = 1_000_000
+
+// Takes back all that's paid just to save money, and offers the cash to the deadlines. If that
+// meets them better, it returns the new draft, with each old payment that there's still cash for.
+pub fn meet_better(draft: Draft) -> Draft? {
+  if draft.protects_all() { return none }
+
+  // Starting afresh lets a deadline displace lesser ones, but loses the search's fit of the others.
+  for keep in [Keep.nothing, :deadlines] {
+    var bare = stripped(draft, keep)
+    meet(edit bare)
+    if not bare.protects_more(draft) { continue }
+    for at, item in draft.items { _ = bare.attempt(trial => trial.reschedule(at, item.owed)) }
+    return bare
+  }
+
+  none
+}
+
+// Pays only for essential deliveries and for what's to be kept, and as late as there's cash for.
+fn stripped(take draft: Draft, keep: Keep) -> Draft {
+  with_deliveries: Keep = if keep is :nothing { :deliveries } else { :wait_limit }
+
+  // Giving up a discount takes more cash later, which there may be only once the rest are put off.
+  for _ in 0..2 {
+    for at in 0..draft.items.size {
+      is_essential = draft.accounts[draft.items[at].supplier].supplier.is_essential
+      kept = if is_essential { with_deliveries } else { keep }
+      draft.free_cash(trial => moves.postpone(edit trial, at, kept))
+    }
+  }
+
+  draft
+}
 
 // Sets cash aside for each bill on the last payment day for its promise, and then on the last one
 // within the limit, oldest first. That leaves the most for other uses, so bills are paid sooner
@@ -10,7 +47,7 @@ pub fn meet(edit draft: Draft) {
   bills = List.filled_by(draft.items.size, at => Size(at))
 
   // Each discount on a bill that's already settled makes room for those that are settled later.
-  var discounted = draft
+  var discounted = draft, effort_left = max_effort
   for at in bills.sorted_by(at => draft.items[at].settled_week()) {
     moves.settle_early(edit discounted, at)
   }
@@ -18,22 +55,46 @@ pub fn meet(edit draft: Draft) {
   // Taking the smallest first keeps the most promises. Any others are then paid when they can be.
   for at in bills.sorted_by(at => draft.items[at].terms.amount) {
     week = first_week(draft, each => draft.items[at].terms.is_promised_in(each)) else continue
-    _ = draft.attempt(trial => moves.pay_down(edit trial, at, week))
+    insist(edit draft, at, week, edit effort_left)
     settle_with_discount(edit discounted, at, week)
   }
 
   for at in bills.sorted_by(at => -draft.items[at].terms.days_past_promise(draft.policy.weeks)) {
     week =
       first_week(draft, each => draft.items[at].terms.days_past_promise(each) > 0) else continue
+    insist(edit draft, at, week, edit effort_left)
     set_aside(edit draft, edit discounted, at, week)
   }
 
   for at in bills.sorted_by(at => draft.items[at].terms.due) {
     week = first_week(draft, each => draft.items[at].terms.days_over_limit(each) > 0) else continue
+    insist(edit draft, at, week, edit effort_left)
     set_aside(edit draft, edit discounted, at, week)
   }
 
   if discounted.protects_more(draft) { draft = discounted }
+}
+
+// Settles a bill by this week, if there's cash for it or room can be made.
+fn insist(edit draft: Draft, at: Size, week: Int, edit effort_left: Int) {
+  if draft.items[at].owed[week] == 0 or not draft.items[at].terms.is_payable(week) { return }
+  if draft.attempt(trial => moves.pay_down(edit trial, at, week)) or effort_left <= 0 { return }
+
+  effort_left -= draft.items.size
+  _ = draft.attempt(trial => {
+    moves.pay_down(edit trial, at, week)
+    take_discounts(edit trial)
+  })
+}
+
+// If a draft is short of cash, takes just enough discounts to make up for that.
+fn take_discounts(edit draft: Draft) {
+  var short = draft.short_week() else return
+  for at in 0..draft.items.size {
+    if draft.items[at].terms.discount_in(0) == 0 or draft.items[at].owed[short] > 0 { continue }
+    moves.settle_early(edit draft, at)
+    short = draft.short_week() else return
+  }
 }
 
 // Has both drafts pay a bill by this week, or else as soon as there's cash for it.

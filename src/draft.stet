@@ -186,6 +186,16 @@ pub fn Draft.attempt(edit self, change: fn(edit Draft)) -> Bool {
   })
 }
 
+// Makes a change, and keeps it only if the plan is then affordable and leaves more cash in the
+// first week that differs, whatever it costs.
+pub fn Draft.free_cash(edit self, change: fn(edit Draft)) {
+  before = copy @spare
+  _ = @undo_unless(trial => {
+    change(edit trial)
+    trial.short_week() is none and trial.spare > before
+  })
+}
+
 // The cost that a change would avoid, for each cent that it ties up for a week. It isn't made.
 pub fn Draft.yield_of(edit self, change: fn(edit Draft)) -> F64 {
   cost = @harm.cost

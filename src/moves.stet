@@ -3,9 +3,9 @@
 import ./cover { Offer }
 import ./draft { Draft }
 
-// What a bill's payments have to go on achieving when they're put off. Those after `deliveries`
-// include it, and the last two keep a promise as well.
-pub type Keep = nothing | deliveries | discount | wait_limit | price
+// What a bill's payments have to go on achieving when they're put off. `deadlines` are its promise
+// and the waiting limit. Those after `deliveries` include it, and the last two keep a promise too.
+pub type Keep = nothing | deadlines | deliveries | discount | wait_limit | price
 
 // Puts a bill's payments off for as long as they still achieve what's to be kept.
 pub fn postpone(edit draft: Draft, at: Size, keep: Keep) {
@@ -33,11 +33,11 @@ fn most_owed(draft: Draft, at: Size, week: Int, keep: Keep) -> Int {
   loses_discount = owed == 0 and terms.discount_in(week) > terms.discount_in(week + 1)
   if keep is :discount and loses_discount { return owed }
   if keep is :price and (terms.days_late(week) > 0 or loses_discount) { return owed }
-  if keep is :wait_limit and terms.days_over_limit(week) > 0 { return owed }
-  if keep is :wait_limit | :price and terms.days_past_promise(week) > 0 { return owed }
+  if keep is :deadlines | :wait_limit and terms.days_over_limit(week) > 0 { return owed }
+  if keep is :deadlines | :wait_limit | :price and terms.days_past_promise(week) > 0 { return owed }
 
   account = draft.accounts[draft.items[at].supplier]
-  if keep is :nothing or account.is_stopped(week) { return terms.amount }
+  if keep is :nothing | :deadlines or account.is_stopped(week) { return terms.amount }
   if terms.stops_deliveries(week) { return 0 }
   if terms.uses_credit(week) and account.credit_left(week) is some(left) { return owed + left }
   terms.amount

@@ -21,6 +21,12 @@ pub fn choose(books: Books) -> Ledger {
   spend_by_yield(edit draft)
   search.improve(edit draft)
   polish(edit draft)
+  if put_deadlines_first(edit draft) {
+    search.improve(edit draft, :brief)
+    polish(edit draft)
+    _ = put_deadlines_first(edit draft)
+  }
+
   spare_cushion(edit draft, books)
 
   Ledger(books, draft.payments()) catch breach {
@@ -135,6 +141,20 @@ fn polish(edit draft: Draft) {
   }
 }
 
+// Goes on until no deadline is met any better by taking back the cash that only saves money.
+// Returns whether that changed the draft.
+fn put_deadlines_first(edit draft: Draft) -> Bool {
+  var has_improved = false
+  while deadlines.meet_better(draft) is some(better) {
+    draft = better
+    spend_by_yield(edit draft)
+    polish(edit draft)
+    has_improved = true
+  }
+
+  has_improved
+}
+
 // An essential payment may be made early, for its discount. If the remainder has since paid its
 // supplier enough in some other way, it's no longer essential, so it's given up.
 fn spare_cushion(edit draft: Draft, books: Books) {
@@ -147,5 +167,6 @@ fn spare_cushion(edit draft: Draft, books: Books) {
     deadlines.meet(edit draft)
     spend_by_yield(edit draft)
     polish(edit draft)
+    _ = put_deadlines_first(edit draft)
   }
 }
