@@ -1062,3 +1062,17 @@ test "over 52 weeks, a promise or the waiting limit still comes ahead of essenti
     )
   })
 }
+
+test "a promised bill is paid in place of many small ones that would meet a credit limit"
+    with scenarios {
+  with_example(() => {
+    run = run_on_promises(
+      "--cash 4050 --cushion 1000 --weeks 2 --csv payments",
+      ["Mill,30,0.00,0,0.00,0.00,3050.00,,1000.00,yes,no"],
+      numbered("Mill,M", 30, ",2027-01-01,2027-01-31,100.00,no,")
+        + ["Mill,BIG,2027-01-04,2027-02-03,3050.00,no,2027-01-11"],
+    )
+
+    expect run == listing(["2027-01-08,Mill,BIG,3050.00,0.00,0.00,deliveries,false,false"])
+  })
+}
