@@ -135,3 +135,38 @@ test "however long the plan, no discount takes the cash for a promise or the wai
   receive(edit books, Amount.units(bills.sum() - 2 * few.sum() - discounts), on: 7 * week + 7)
   expect protects_all(shuffled(books, edit rng))
 }
+
+test "a credit limit is met by the bills that have deadlines, if there's cash for just those" {
+  set_time_limit(120s)
+  var rng = random.new(u64(each(0..40)))
+  small = about(edit rng, rng.between(20, 40), 100)
+  count = rng.between(1, 2)
+  large = about(edit rng, count, small.sum() / (100 * count))
+  (urgent, others) = if rng.chance(0.7) { (large, small) } else { (small, large) }
+  mill = Supplier {
+    name: "Mill",
+    credit_limit: Amount.units(max(urgent.sum(), others.sum())),
+    is_essential: true,
+  }
+
+  // Gas would take any cash that's left over, to avoid its fees.
+  var books = with_cushion([mill, Supplier { name: "Gas", late_fee: 50 }], weeks: 3)
+  for cents in about(edit rng, 5, 300) { owe(edit books, "Gas", Amount.units(cents), due: 2) }
+  for cents in others { owe(edit books, "Mill", Amount.units(cents), due: 90) }
+  is_promised = rng.chance(0.6)
+  for cents in urgent {
+    owe_by(edit books, "Mill", cents, week: rng.below(2), is_promised)
+  }
+
+  receive(edit books, Amount.units(urgent.sum() * rng.between(100, 130) / 100), on: 0)
+  expect protects_all(shuffled(books, edit rng))
+}
+
+test "promised bills are the ones that are paid from the cushion, if others would use as much" {
+  (large, small) = each((some(3), none), (none, some(3)))
+  var books = with_cushion([Supplier { name: "Mill", credit_limit: 18_000, is_essential: true }], 2)
+  for _ in 0..5 { owe(edit books, "Mill", 3000, due: 20) }
+  owe(edit books, "Mill", 3000, due: 30, promised: large)
+  for _ in 0..30 { owe(edit books, "Mill", 100, due: 30, promised: small) }
+  expect judge(books, choose(books).payments) == Verdict {}
+}
