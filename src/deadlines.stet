@@ -6,6 +6,7 @@ import ./moves { Keep }
 // A large book may miss thousands of deadlines. Once it has gone through this many bills to make
 // room for them, `meet` gives the rest only the cash that's spare.
 const max_effort = 1_000_000
+const effort_afresh = 10  // Each bill counts as this many when its supplier is paid afresh.
 
 // Takes back all that's paid just to save money, and offers the cash to the deadlines. If that
 // meets them better, it returns the new draft, with each old payment that there's still cash for.
@@ -35,6 +36,18 @@ fn stripped(take draft: Draft, keep: Keep) -> Draft {
       kept = if is_essential { with_deliveries } else { keep }
       draft.free_cash(trial => moves.postpone(edit trial, at, kept))
     }
+  }
+
+  // The bills that meet a credit limit may have been chosen for what they save.
+  for supplier in draft.essential_suppliers() {
+    draft.free_cash(trial => {
+      moves.pay_afresh(
+        edit trial,
+        supplier,
+        [],
+        inner => moves.postpone_all(edit inner, supplier, keep),
+      )
+    })
   }
 
   draft
@@ -85,6 +98,47 @@ fn insist(edit draft: Draft, at: Size, week: Int, edit effort_left: Int) {
     moves.pay_down(edit trial, at, week)
     take_discounts(edit trial)
   })
+
+  // Under a credit limit, the bill may take the place of others that its supplier is paid.
+  supplier = draft.items[at].supplier
+  account = draft.accounts[supplier]
+  has_choice = account.supplier.is_essential and account.supplier.credit_limit is not none
+  if draft.items[at].owed[week] == 0 or not has_choice { return }
+
+  effort_left -= effort_afresh * account.bills.size
+  is_settled = draft.attempt(trial => {
+    moves.pay_afresh(edit trial, supplier, [], inner => {
+      moves.postpone_all(edit inner, supplier, :promise)
+      moves.pay_down(edit inner, at, week)
+    })
+
+    take_discounts(edit trial)
+  })
+
+  if not is_settled {
+    favor(edit draft, supplier, [at] + urgent_bills(draft, supplier, week))
+  }
+}
+
+// Has a supplier's credit limit met from these bills before any others, if that makes a better
+// plan. Small ones may replace a large one only together, and one that's late may be paid when cash
+// comes.
+pub fn favor(edit draft: Draft, supplier: Size, bills: [Size]) {
+  _ = draft.attempt(trial => {
+    moves.pay_afresh(edit trial, supplier, bills, inner => {
+      moves.postpone_all(edit inner, supplier, :promise)
+    })
+
+    take_discounts(edit trial)
+  })
+}
+
+// A supplier's promised bills, smallest first, and then those that are over the limit in this week.
+pub fn urgent_bills(draft: Draft, supplier: Size, week: Int) -> List<Size> {
+  bills = draft.accounts[supplier].bills
+  promised = bills.filter(at => draft.items[at].terms.days_past_promise(draft.policy.weeks - 1) > 0)
+  promised.sorted_by(at => draft.items[at].terms.amount)
+    + bills.filter(at => draft.items[at].terms.days_over_limit(week) > 0)
 }
 
 // If a draft is short of cash, takes just enough discounts to make up for that.

@@ -5,7 +5,7 @@ import ./draft { Draft }
 
 // What a bill's payments have to go on achieving when they're put off. `deadlines` are its promise
 // and the waiting limit. Those after `deliveries` include it, and the last two keep a promise too.
-pub type Keep = nothing | deadlines | deliveries | discount | wait_limit | price
+pub type Keep = nothing | promise | deadlines | deliveries | discount | wait_limit | price
 
 // Puts a bill's payments off for as long as they still achieve what's to be kept.
 pub fn postpone(edit draft: Draft, at: Size, keep: Keep) {
@@ -34,10 +34,11 @@ fn most_owed(draft: Draft, at: Size, week: Int, keep: Keep) -> Int {
   if keep is :discount and loses_discount { return owed }
   if keep is :price and (terms.days_late(week) > 0 or loses_discount) { return owed }
   if keep is :deadlines | :wait_limit and terms.days_over_limit(week) > 0 { return owed }
-  if keep is :deadlines | :wait_limit | :price and terms.days_past_promise(week) > 0 { return owed }
+  keeps_promise = keep is :promise | :deadlines | :wait_limit | :price
+  if keeps_promise and terms.days_past_promise(week) > 0 { return owed }
 
   account = draft.accounts[draft.items[at].supplier]
-  if keep is :nothing | :deadlines or account.is_stopped(week) { return terms.amount }
+  if keep is :nothing | :promise | :deadlines or account.is_stopped(week) { return terms.amount }
   if terms.stops_deliveries(week) { return 0 }
   if terms.uses_credit(week) and account.credit_left(week) is some(left) { return owed + left }
   terms.amount
@@ -160,15 +161,31 @@ pub fn deliver_cheaply(edit draft: Draft, supplier: Size, ahead: Int = 0, end: I
   }
 }
 
+// Makes a change to a supplier's payments, and then has it deliver in each week that it did before,
+// whether or not there's cash for that.
+pub fn pay_afresh(edit draft: Draft, supplier: Size, favored: [Size], change: fn(edit Draft)) {
+  before = copy draft.accounts[supplier]
+  change(edit draft)
+  for week in draft.first_open_week..draft.policy.weeks {
+    if draft.accounts[supplier].is_stopped(week) and not before.is_stopped(week) {
+      bills = cheapest_bills(draft, supplier, week, favored)
+      restore_deliveries(edit draft, supplier, week, bills)
+    }
+  }
+
+  postpone_all(edit draft, supplier, :wait_limit)
+}
+
 // The bills to restore a supplier's deliveries from, in the order that takes least cash. Those that
-// are paid anyway come first.
-fn cheapest_bills(draft: Draft, supplier: Size, week: Int) -> List<Size> {
+// are paid anyway come first, and then any that are favored.
+fn cheapest_bills(draft: Draft, supplier: Size, week: Int, favored: [Size] = []) -> List<Size> {
   account = draft.accounts[supplier]
-  bills = account.bills.filter(at => {
+  var bills = account.bills.filter(at => {
     item = draft.items[at]
     item.terms.stops_deliveries(week) or item.settled_week() < draft.policy.weeks
   })
 
+  bills.extend(favored)
   if account.supplier.accepts_partial { return bills + account.bills }
 
   var over_limit = -(account.credit_left(week) else return bills), offers = List<Offer>()

@@ -90,6 +90,10 @@ fn rethink_essentials(edit draft: Draft) {
         moves.deliver_cheaply(edit trial, supplier, ahead)
       })
     }
+
+    // Bills with deadlines may use no more of the cushion than others do.
+    urgent = deadlines.urgent_bills(before, supplier, before.policy.weeks - 1)
+    deadlines.favor(edit draft, supplier, urgent)
   }
 
   if before.accounts.any(account => account.supplier.is_essential and account.has_stop()) {
