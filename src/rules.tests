@@ -98,6 +98,33 @@ test "no promised bill waits while there's cash for it that essentials and promi
   }
 }
 
+test "no bill waits beyond the limit while cash goes to one that has no deadline" (
+  seed: u64,
+  bills: BillCount,
+) {
+  books = any_books(seed, bills, doubts: each(0, 4), has_promises: each(false, true))
+  payments = choose(books).payments
+  weightier = payments.filter(payment => {
+    bill = books.bills[payment.bill]
+    books.suppliers[bill.supplier].is_essential
+      or bill.promised is not none
+      or time.days_between(bill.due, day(7 * books.policy.weeks)) > books.policy.wait_limit
+  })
+
+  for week in 0..books.policy.weeks {
+    today = day(7 * week)
+    for at, bill in books.bills {
+      owed = owed_after(books, payments, at, today)
+      is_over = time.days_between(bill.due, day(7 * week + 7)) > books.policy.wait_limit
+      if owed == 0 or bill.is_disputed or bill.issued > today or not is_over { continue }
+
+      others = weightier.filter(payment => payment.bill != at or payment.date <= today)
+      sooner = others + [Payment { bill: at, date: today, amount: owed }]
+      expect least_safe_cash(books, sooner, today) < books.policy.cushion
+    }
+  }
+}
+
 test "a promise for after the plan, or for a disputed bill, changes no payment" (
   seed: u64,
   bills: BillCount,
