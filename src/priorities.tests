@@ -67,8 +67,10 @@ fn least_stop_cost(suppliers: [(Int, Int)], cash: Int) -> Int {
 
 test "if essential suppliers can't all be paid, no other choice of them has cheaper stops" {
   set_time_limit(120s)
-  var rng = random.new(u64(each(0..40)))
-  var books = books_of([], weeks: 3), debts = List<(Int, Int)>()
+  number = each(0..80)
+  weeks = if number < 70 { 3 } else { 520 }
+  var rng = random.new(u64(number))
+  var books = books_of([], weeks: weeks), debts = List<(Int, Int)>()
   for at in 0..rng.between(3, 6) {
     count = if rng.chance(0.5) { 1 } else { rng.between(6, 12) }
     bills = about(edit rng, count, rng.between(2000, 7000) / count)
@@ -90,7 +92,7 @@ test "if essential suppliers can't all be paid, no other choice of them has chea
   receive(edit books, Amount.units(cash), on: 0)
   entered = shuffled(books, edit rng)
   expect judge(entered, choose(entered).payments).essential_stop_cost
-    == 3 * least_stop_cost(debts, cash)
+    == weeks * least_stop_cost(debts, cash)
 }
 
 // Adds a bill that's promised in this week, or else that would pass the waiting limit in it.

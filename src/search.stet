@@ -24,7 +24,10 @@ pub table Length | percent: Int {
 // counts for more. Otherwise time would grow with the square of the weeks.
 const weeks_per_effort = 13
 
-const trades_per_pair = 30  // How often whole suppliers are traded, for each pair of them.
+// Whole suppliers are traded this often for each pair of them, as far as the effort lasts. A long
+// plan would use that up in a few trades, so the first ones are made regardless.
+const trades_per_pair = 30
+const sure_trades = 400
 
 const max_picks = 60  // How many bills a trade looks at for the cash that it needs.
 
@@ -153,8 +156,8 @@ fn Search.shuffled_bills(edit self, draft: Draft, supplier: Size) -> List<Size> 
 pub fn trade_suppliers(edit draft: Draft) {
   suppliers = draft.essential_suppliers()
   var search = Search(draft, :brief)
-  for _ in 0..trades_per_pair * suppliers.size * suppliers.size {
-    if search.effort_left <= 0 { break }
+  for done in 0..trades_per_pair * suppliers.size * suppliers.size {
+    if done >= sure_trades and search.effort_left <= 0 { break }
     _ = draft.attempt(trial => search.trade_whole(edit trial, suppliers))
   }
 }
