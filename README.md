@@ -121,8 +121,9 @@ That prints `2027-01-15: 980.00 takes the discount`. A `Receipt` may have a `lat
 `at_least`. Then check `week.counts_on` before paying, and `plan.risks` for obligations at risk. A
 `Bill` may have a `promised` date, and `plan.broken_promises` lists those that aren't kept.
 
-The planner (planner, search, moves and draft) only proposes payments. The ledger holds the rules,
-and every plan's payments pass through it. The weekly lists are worked out from the ledger alone.
+The planner (planner, deadlines, search, moves, cover and draft) only proposes payments. The ledger
+holds the rules, and every plan's payments pass through it. The weekly lists are worked out from the
+ledger alone.
 
 ## What's proved, and what isn't
 The proofs say that a plan's payments are safe, and that the plan describes them truly. They don't say
@@ -183,6 +184,8 @@ stops and the waiting limit.
 - That books with no doubtful receipt are planned by their expected balances alone.
 - That a promise is kept if there's cash for it after all that the plan pays to essential suppliers
   and on other promised bills. That a kept one gets no line in the warnings.
+- That no bill waits beyond the limit for cash that goes to a bill with no promise, essential supplier
+  or limit of its own to meet.
 - That a promise for after the plan changes no payment. In a single run on 20,000 random books with
   no other promises, the command printed just what it did before there were any.
 - The order of the receipts that a list counts on, and of the obligations at risk.
@@ -200,18 +203,28 @@ stops and the waiting limit.
     Those and the 500 of a few cents are also tried with promises.
   - On books of up to 24 bills with no credit limits, deliveries, promises and the waiting limit are
     kept when there's just cash enough for that with no discounts, or with all of them.
-  - It can report a stop or an overlong wait that some other plan avoids, or use the cushion where
-    that plan doesn't. When cash fitted one particular choice of discounts to the cent, runs by hand
-    saw such a stop or wait in up to 8 of 10 books. With 0.5% more cash, that was under 1 in 100.
-  - **It can break a promise that there's cash to keep,** even on books of about 30 bills. That's been
-    seen where one large promised bill would have to take the place of many small payments to an
-    essential supplier (see REVIEWS.md). On 1,000 whole bills under credit limits, with just the cash
-    for the promised ones, it broke about 4 in 100. A single run on 40,000 small books with promises
-    found a better plan for 3, though none that kept more promises.
+  - On about 200 books of up to 70 bills, with their rows in any order, it finds a plan that's known
+    to be right. They try which bills meet a credit limit, which of up to 6 essential suppliers stop,
+    and promises and the waiting limit against cheaper bills and against discounts over 60 weeks.
+  - **It can still report a stop, a broken promise or an overlong wait that some other plan avoids,**
+    or use the cushion where that plan doesn't. These are the places to expect it:
+    - Cash fits one particular choice of whole bills almost to the cent. Under a credit limit, it
+      doesn't try every choice among more than 10 bills. With no cent to spare, about 7 in 10 such
+      books used the cushion, by a few dollars at most. With 5.00 to spare, none did.
+    - Cash fits one particular choice of discounts. If that was to the cent, runs by hand saw a stop
+      or a wait in up to 8 of 10 books. With 0.5% more cash, that was under 1 in 100.
+    - Many essential suppliers can't all be paid. They're traded at random, so a choice with cheaper
+      stops can be missed, though runs by hand on up to 12 suppliers saw none. Between choices whose
+      stops cost the same, it may not find the one that keeps more promises.
+    - There isn't cash for every promise or overlong wait. It takes promises smallest first and waits
+      oldest first, and then trades a few bills at a time, so another mix may do better.
+    - A large book misses very many of those: some hundreds in 2,000 bills, or some dozens in 20,000.
+      The rest still get any cash that only saved money, but no discounts are taken for them, and they
+      may not take the place of other bills under a credit limit.
   - A single run on 60,000 small books with partial payments found a cheaper plan for 2. On books of
     200 to 1,000 bills, a much longer search has saved up to 6% more. Where cash barely meets the
     waiting limit, a plan has cost half as much again as another that met it.
 
-The same books always get the same plan. Over 13 weeks, 200 to 2,000 bills take 2 to 8 seconds, and
-20,000 take 30 to 70. Time grows with the weeks too: 200 bills have taken 13 seconds for 52 weeks,
-and 90 for 520. Over 520 weeks, 4,000 doubtful receipts add half a second, and 100,000 add 15 to 20.
+The same books always get the same plan. Over 13 weeks, 200 to 2,000 bills take 2 to 15 seconds, and
+20,000 take 30 to 110. Longer plans of 200 bills have mostly taken under 10 seconds, even for 520
+weeks, and up to 20. Over 520 weeks, 4,000 doubtful receipts add half a second, and 100,000 add 15 to 20.
