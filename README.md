@@ -203,7 +203,7 @@ stops and the waiting limit.
     Those and the 500 of a few cents are also tried with promises.
   - On books of up to 24 bills with no credit limits, deliveries, promises and the waiting limit are
     kept when there's just cash enough for that with no discounts, or with all of them.
-  - On about 200 books of up to 70 bills, with their rows in any order, it finds a plan that's known
+  - On about 200 books of up to 70 bills, with their rows shuffled, it finds a plan that's known
     to be right. They try which bills meet a credit limit, which of up to 6 essential suppliers stop,
     and promises and the waiting limit against cheaper bills and against discounts over 60 weeks.
   - **It can still report a stop, a broken promise or an overlong wait that some other plan avoids,**

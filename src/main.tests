@@ -1000,7 +1000,7 @@ test "a heading with an optional column's letters gets no plan, unless that colu
   )
 
   var rng = random.new(seed)
-  heading = disguised(word, edit rng)
+  heading = if each(true, false) { disguised(word, edit rng) } else { " {column.upper_ascii()} " }
   with_example(() => {
     write_sheet(sheet, "{required},{heading}", [])
     run = run_command("in {policy} --cash 100000")
