@@ -55,8 +55,8 @@ payment day, since only those that are listed are protected.
 If you've told a supplier "You'll have it by the 20th", put that date in the bill's `promised`. It
 can't be before the bill's issue. The plan settles the bill by the last payment day on or before that
 date, even if it isn't due. If there's no such day, or no cash by then, it's paid as soon as it can
-be. It may be paid sooner for any of the usual reasons, and takes any discount that it earns. Its due
-date and the price of deferring it don't change.
+be, and in part if its supplier accepts that. It may be paid sooner for any of the usual reasons, and
+takes any discount that it earns. Its due date and the price of deferring it don't change.
 
 A payment's reason is "was promised" (`promised` in the CSV) if the next payment day would be too
 late, unless it keeps deliveries coming. A promise never gets the cushion or payroll's money, and
@@ -93,6 +93,16 @@ before paying.** Start from that day's real cash. Give what's still to come a ne
 
 An obligation is *at risk*, and gets a warning, if it can be met as expected, but its day would end
 overdrawn with every receipt at its worst and no supplier paid.
+
+## Limits
+
+- An amount of `5.200` is read as 5.20. Write amounts with no mark between the thousands.
+- A receipt that's entered twice is counted twice.
+- The order of the rows can change a plan and its cost.
+- A plan looks after suppliers only up to the first payment day after its last. It keeps nothing back
+  for what they need later, even if they're essential, so make it again each week.
+- Late fees and interest aren't paid out of the plan's cash. They're the price of a deferral, and
+  become a bill of their own when the supplier charges them.
 
 ## The library
 
