@@ -27,7 +27,7 @@ pub fn meet_better(draft: Draft) -> Draft? {
 
 // Pays only for essential deliveries and for what's to be kept, and as late as there's cash for.
 fn stripped(take draft: Draft, keep: Keep) -> Draft {
-  with_deliveries: Keep = if keep is :nothing { :deliveries } else { :wait_limit }
+  with_deliveries: Keep = if keep is :nothing { :deliveries } else { :deliveries_and_deadlines }
 
   // Giving up a discount takes more cash later, which there may be only once the rest are put off.
   for _ in 0..2 {

@@ -3,9 +3,18 @@
 import ./cover { Offer }
 import ./draft { Draft }
 
-// What a bill's payments have to go on achieving when they're put off. `deadlines` are its promise
-// and the waiting limit. Those after `deliveries` include it, and the last two keep a promise too.
-pub type Keep = nothing | promise | deadlines | deliveries | discount | wait_limit | price
+// What a bill's payments have to go on achieving when they're put off. Each column is one thing
+// that's kept: its promised date, the waiting limit, its due date, its discount or its supplier's
+// deliveries.
+pub table Keep             | promised: Bool | limit: Bool | due: Bool | discount: Bool | delivering: Bool {
+  nothing                  | false          | false       | false     | false          | false
+  promise                  | true           | false       | false     | false          | false
+  deadlines                | true           | true        | false     | false          | false
+  deliveries               | false          | false       | false     | false          | true
+  deliveries_and_discount  | false          | false       | false     | true           | true
+  deliveries_and_deadlines | true           | true        | false     | false          | true
+  everything               | true           | true        | true      | true           | true
+}
 
 // Puts a bill's payments off for as long as they still achieve what's to be kept.
 pub fn postpone(edit draft: Draft, at: Size, keep: Keep) {
@@ -31,14 +40,13 @@ fn most_owed(draft: Draft, at: Size, week: Int, keep: Keep) -> Int {
   terms = draft.items[at].terms
   owed = draft.items[at].owed[week]
   loses_discount = owed == 0 and terms.discount_in(week) > terms.discount_in(week + 1)
-  if keep is :discount and loses_discount { return owed }
-  if keep is :price and (terms.days_late(week) > 0 or loses_discount) { return owed }
-  if keep is :deadlines | :wait_limit and terms.days_over_limit(week) > 0 { return owed }
-  keeps_promise = keep is :promise | :deadlines | :wait_limit | :price
-  if keeps_promise and terms.days_past_promise(week) > 0 { return owed }
+  if keep.promised and terms.days_past_promise(week) > 0 { return owed }
+  if keep.limit and terms.days_over_limit(week) > 0 { return owed }
+  if keep.due and terms.days_late(week) > 0 { return owed }
+  if keep.discount and loses_discount { return owed }
 
   account = draft.accounts[draft.items[at].supplier]
-  if keep is :nothing | :promise | :deadlines or account.is_stopped(week) { return terms.amount }
+  if not keep.delivering or account.is_stopped(week) { return terms.amount }
   if terms.stops_deliveries(week) { return 0 }
   if terms.uses_credit(week) and account.credit_left(week) is some(left) { return owed + left }
   terms.amount
@@ -49,7 +57,7 @@ pub fn trim(edit draft: Draft, at: Size) {
   if draft.attempt(trial => postpone(edit trial, at, :deliveries)) { return }
 
   // There may be cash for the bill only with its discount, and then it can't wait as long.
-  _ = draft.attempt(trial => postpone(edit trial, at, :discount))
+  _ = draft.attempt(trial => postpone(edit trial, at, :deliveries_and_discount))
 }
 
 // Pays a bill as soon as there's cash for it, from this week on, but no sooner than does any good.
@@ -70,7 +78,7 @@ pub fn pay_when_possible(edit draft: Draft, at: Size, from: Int = 0, may_split: 
   }
 
   draft.reschedule(at, owed)
-  postpone(edit draft, at, :price)
+  postpone(edit draft, at, :everything)
 }
 
 // Pays a bill down to `most` by this week, whether or not there's cash for it.
@@ -173,7 +181,7 @@ pub fn pay_afresh(edit draft: Draft, supplier: Size, favored: [Size], change: fn
     }
   }
 
-  postpone_all(edit draft, supplier, :wait_limit)
+  postpone_all(edit draft, supplier, :deliveries_and_deadlines)
 }
 
 // The bills to restore a supplier's deliveries from, in the order that takes least cash. Those that

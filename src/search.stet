@@ -99,7 +99,8 @@ fn Search.any_bill(edit self) -> Size { @bills[@rng.below(@bills.size)] }
 
 fn Search.put_off(edit self, edit draft: Draft, at: Size) -> Size {
   @effort_left -= 1
-  keep = @rng.choice([Keep.nothing, :deliveries, :wait_limit]) else panic("there are choices")
+  keep = @rng.choice([Keep.nothing, :deliveries, :deliveries_and_deadlines])
+    else panic("there are choices")
   moves.postpone(edit draft, at, keep)
   at
 }
