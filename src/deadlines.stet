@@ -1,5 +1,6 @@
 // Finds cash for bills that have a deadline, which is a promise or the waiting limit.
 
+import ./deliveries
 import ./draft { Draft }
 import ./moves { Keep }
 
@@ -41,12 +42,9 @@ fn stripped(take draft: Draft, keep: Keep) -> Draft {
   // The bills that meet a credit limit may have been chosen for what they save.
   for supplier in draft.essential_suppliers() {
     draft.free_cash(trial => {
-      moves.pay_afresh(
-        edit trial,
-        supplier,
-        [],
-        inner => moves.postpone_all(edit inner, supplier, keep),
-      )
+      deliveries.without_new_stops(edit trial, supplier, :cheapest, inner => {
+        moves.postpone_all(edit inner, supplier, keep)
+      })
     })
   }
 
@@ -107,7 +105,7 @@ fn insist(edit draft: Draft, at: Size, week: Int, edit effort_left: Int) {
 
   effort_left -= effort_afresh * account.bills.size
   is_settled = draft.attempt(trial => {
-    moves.pay_afresh(edit trial, supplier, [], inner => {
+    deliveries.without_new_stops(edit trial, supplier, :cheapest, inner => {
       moves.postpone_all(edit inner, supplier, :promise)
       moves.pay_down(edit inner, at, week)
     })
@@ -125,7 +123,7 @@ fn insist(edit draft: Draft, at: Size, week: Int, edit effort_left: Int) {
 // comes.
 pub fn favor(edit draft: Draft, supplier: Size, bills: [Size]) {
   _ = draft.attempt(trial => {
-    moves.pay_afresh(edit trial, supplier, bills, inner => {
+    deliveries.without_new_stops(edit trial, supplier, :cheapest_after(bills), inner => {
       moves.postpone_all(edit inner, supplier, :promise)
     })
 

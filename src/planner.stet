@@ -2,6 +2,7 @@
 
 import ./books { Books }
 import ./deadlines
+import ./deliveries { Choice }
 import ./draft { Draft }
 import ./ledger { Ledger }
 import ./moves
@@ -40,10 +41,7 @@ fn plan_essentials(edit draft: Draft) {
   suppliers = draft.essential_suppliers().sorted_by(at => -draft.accounts[at].supplier.stop_cost)
   var discounted = draft
   deliver_with_discounts(edit discounted, suppliers)
-  for supplier in suppliers {
-    bills = copy draft.accounts[supplier].bills
-    moves.keep_delivering(edit draft, supplier, bills)
-  }
+  for supplier in suppliers { deliveries.try_to_end_stops(edit draft, supplier, :oldest) }
 
   if discounted.protects_more(draft) { draft = discounted }
 }
@@ -56,7 +54,7 @@ fn deliver_with_discounts(edit draft: Draft, suppliers: [Size]) {
       if not draft.accounts[supplier].is_stopped(week) { continue }
       bills = copy draft.accounts[supplier].bills
       _ = draft.attempt(trial => {
-        moves.restore_deliveries(edit trial, supplier, week, bills)
+        deliveries.restore(edit trial, supplier, week, :in_order(bills))
         for at in bills { moves.settle_early(edit trial, at) }
       })
     }
@@ -84,10 +82,10 @@ fn rethink_essentials(edit draft: Draft) {
   if draft.protects_all() { return }
   before = draft
   for supplier in before.essential_suppliers() {
-    for ahead in [0, before.policy.weeks - 1] {
+    for choice in [Choice.cheapest, :cheapest_for(before.policy.weeks - 1)] {
       _ = draft.attempt(trial => {
         moves.postpone_all(edit trial, supplier, :nothing)
-        moves.deliver_cheaply(edit trial, supplier, ahead)
+        deliveries.try_to_end_stops(edit trial, supplier, choice)
       })
     }
 
@@ -116,9 +114,8 @@ fn spend_on(edit draft: Draft, use: Use) {
   match use {
     :bill(at) => moves.pay_when_possible(edit draft, at)
     :deliveries(supplier) => {
-      bills = copy draft.accounts[supplier].bills
-      moves.keep_delivering(edit draft, supplier, bills)
-      moves.deliver_cheaply(edit draft, supplier)
+      deliveries.try_to_end_stops(edit draft, supplier, :oldest)
+      deliveries.try_to_end_stops(edit draft, supplier, :cheapest)
     }
   }
 }

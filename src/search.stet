@@ -3,6 +3,7 @@
 // plan takes too long. So this tries many random trades, and keeps those that help.
 
 import random { Rng }
+import ./deliveries { Choice }
 import ./draft { Draft }
 import ./moves { Keep }
 
@@ -115,7 +116,7 @@ fn Search.force(edit self, edit draft: Draft, at: Size) {
 
   bills = @shuffled_bills(draft, supplier)
   for week in first..=@rng.between(first, draft.policy.weeks - 1) {
-    moves.restore_deliveries(edit draft, supplier, week, bills)
+    deliveries.restore(edit draft, supplier, week, :in_order(bills))
   }
 }
 
@@ -125,7 +126,8 @@ fn Search.refill(edit self, edit draft: Draft, bills: [Size]) {
     supplier = draft.items[at].supplier
     account = draft.accounts[supplier]
     if account.has_stop() and (account.supplier.is_essential or @rng.chance(0.5)) {
-      moves.keep_delivering(edit draft, supplier, @shuffled_bills(draft, supplier))
+      shuffled = @shuffled_bills(draft, supplier)
+      deliveries.try_to_end_stops(edit draft, supplier, :in_order(shuffled))
     }
   }
 
@@ -178,8 +180,8 @@ fn Search.trade_whole(edit self, edit draft: Draft, take suppliers: List<Size>) 
     for supplier in suppliers {
       if not draft.accounts[supplier].has_stop() { continue }
       @count_restoring(draft, supplier)
-      ahead = if @rng.chance(0.5) { 0 } else { @rng.below(end) }
-      moves.deliver_cheaply(edit draft, supplier, ahead, end)
+      choice: Choice = if @rng.chance(0.5) { :cheapest } else { :cheapest_for(@rng.below(end)) }
+      deliveries.try_to_end_stops(edit draft, supplier, choice, end)
     }
   }
 }
