@@ -90,8 +90,7 @@ fn rethink_essentials(edit draft: Draft) {
     }
 
     // Bills with deadlines may use no more of the cushion than others do.
-    urgent = deadlines.urgent_bills(before, supplier, before.policy.weeks - 1)
-    deadlines.favor(edit draft, supplier, urgent)
+    deadlines.favor_urgent(edit draft, supplier)
   }
 
   if before.accounts.any(account => account.supplier.is_essential and account.has_stop()) {
