@@ -99,7 +99,7 @@ test "a payment from the cushion is given up once a later one does its job" {
   moves.pay_down(edit draft, 0, week: 0)
   draft.begin(:remainder)
   expect paid(Ledger(books, draft.payments())) == ["B0 day 0: 450.00!"]
-  polish(edit draft)
+  remainder.polish(edit draft)
   expect Ledger(books, draft.payments()) fails :not_needed
   spare_cushion(edit draft, books)
   expect paid(Ledger(books, draft.payments())) == ["B1 day 14: 400.00", "B2 day 14: 450.00"]

@@ -15,10 +15,12 @@ const seed = 1
 // that takes a few seconds. Every bill gets a fair share however many there are.
 fn effort_for(bills: Size) -> Int { max(3000 * bills, min(100 * bills * bills, 4_000_000)) }
 
-// A draft that has been searched already, and then changed in part, gets less of that effort.
+// A draft that has been searched already, and then changed in part, gets less of that effort, or
+// none.
 pub table Length | percent: Int {
   full           | 100
   brief          | 15
+  skipped        | 0
 }
 
 // Restoring deliveries goes through a supplier's bills again for each week, so in a long plan it
