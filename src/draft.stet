@@ -20,15 +20,45 @@ pub data Account {
 
 // What's bad about a plan, added up over its weeks.
 data Harm {
-  essential_stop_cost: i128 = 0,
-  essential_stops: i128 = 0,
-  broken_promises: i128 = 0,  // Those from before the start aren't counted, as no plan keeps them.
-  past_promise: i128 = 0,  // Amounts times days past their promised dates.
-  overlong: i128 = 0,  // Amounts times days beyond the waiting limit, so the oldest weigh most.
+  essential_stops: EssentialStops = EssentialStops {},
+  missed: MissedDeadlines = MissedDeadlines {},
   cost: i128 = 0,  // In parts of a cent.
-  stops: i128 = 0,
+  stops: Int = 0,
   lateness: i128 = 0,  // Amounts times days past due.
 }
+
+// The lower a plan's rank, the better it is. In this and each of its parts, a field outweighs all
+// of those after it. Each stage leaves the fields that it doesn't weigh at zero.
+data Rank {
+  unprotected: Unprotected,
+  spent_on_essentials: Int = 0,
+  missed: MissedDeadlines = MissedDeadlines {},
+  cost: i128,
+  stops: Int = 0,
+  lateness: i128,
+  spent: Int = 0,
+}
+
+// What a stage has failed to protect. Unlike a plan's cost, this can be judged before the rest of
+// the cash is spent.
+data Unprotected {
+  essential_stops: EssentialStops = EssentialStops {},
+  cushion_used: Int = 0,
+  missed: MissedDeadlines = MissedDeadlines {},
+}
+
+data EssentialStops { cost: Int = 0, weeks: Int = 0 }
+
+data MissedDeadlines {
+  broken_promises: Int = 0,  // Those from before the start aren't counted, as no plan keeps them.
+  past_promise: i128 = 0,  // Amounts times days past their promised dates.
+  overlong: i128 = 0,  // Amounts times days beyond the waiting limit, so the oldest weigh most.
+}
+
+Rank is Ordered
+Unprotected is Ordered
+EssentialStops is Ordered
+MissedDeadlines is Ordered
 
 pub type Draft {
   pub readonly policy: Policy,
@@ -131,51 +161,37 @@ pub fn Item.paid_by(self, week: Int) -> Int {
 // If the plan doesn't settle this bill, that's the week after its last.
 pub fn Item.settled_week(self) -> Int { @owed.partition_point(cents => cents > 0) }
 
-// Ranks the plan, and the lower is the better. Each entry outweighs all of those after it.
-fn Draft.rank(self) -> [i128; 9] {
-  var spent = i128(0), cushion_used = i128(0)
-  for cents in @spare {
-    spent -= cents  // Two plans for the same books differ in spare cash only by what they spend.
-    cushion_used += max(0, @policy.cushion.units - cents)
-  }
+fn Draft.rank(self) -> Rank {
+  Harm { essential_stops, missed, cost, stops, lateness } = @harm
 
+  // Two plans for the same books differ in spare cash only by what they spend.
+  spent = -@spare.sum()
   match @stage {
-    :essentials => [
-      @harm.essential_stop_cost,
-      @harm.essential_stops,
-      cushion_used,
+    :essentials => Rank {
+      unprotected: Unprotected { essential_stops, cushion_used: @cushion_used() },
+      spent_on_essentials: spent,
+      missed,
+      cost,
+      lateness,
+    }
+    :remainder => Rank {
+      unprotected: Unprotected { essential_stops, missed },
+      cost,
+      stops,
+      lateness,
       spent,
-      @harm.broken_promises,
-      @harm.past_promise,
-      @harm.overlong,
-      @harm.cost,
-      @harm.lateness,
-    ]
-    :remainder => [
-      @harm.essential_stop_cost,
-      @harm.essential_stops,
-      @harm.broken_promises,
-      @harm.past_promise,
-      @harm.overlong,
-      @harm.cost,
-      @harm.stops,
-      @harm.lateness,
-      spent,
-    ]
+    }
   }
 }
 
-// The entries of the rank for essential deliveries, and then for the cushion, or for promises and
-// the waiting limit. Unlike a plan's cost, those can be judged before the rest of the cash is
-// spent.
-fn Draft.unprotected(self) -> List<i128> {
-  copy @rank()[..if @stage is :essentials { 3 } else { 5 }]
-}
+fn Draft.cushion_used(self) -> Int { @spare.sum(cents => max(0, @policy.cushion.units - cents)) }
 
-pub fn Draft.protects_all(self) -> Bool { @unprotected().all(harm => harm == 0) }
+pub fn Draft.protects_all(self) -> Bool { @rank().unprotected == Unprotected {} }
 
 // Compares two drafts of one stage.
-pub fn Draft.protects_more(self, other: Draft) -> Bool { @unprotected() < other.unprotected() }
+pub fn Draft.protects_more(self, other: Draft) -> Bool {
+  @rank().unprotected < other.rank().unprotected
+}
 
 // Makes a change, and keeps it only if the plan is then affordable and better.
 pub fn Draft.attempt(edit self, change: fn(edit Draft)) -> Bool {
@@ -255,9 +271,9 @@ fn Draft.replace_owed(edit self, at: Size, take owed: List<Int>) -> List<Int> {
 // Updates the totals for a change in what's owed on one bill in one week.
 fn Draft.count(edit self, at: Size, week: Int, before: Int, after: Int) {
   terms = @items[at].terms
-  if terms.is_promised_in(week) { @harm.broken_promises += after.sign() - before.sign() }
-  @harm.past_promise += i128(after - before) * terms.days_past_promise(week)
-  @harm.overlong += i128(after - before) * terms.days_over_limit(week)
+  if terms.is_promised_in(week) { @harm.missed.broken_promises += after.sign() - before.sign() }
+  @harm.missed.past_promise += i128(after - before) * terms.days_past_promise(week)
+  @harm.missed.overlong += i128(after - before) * terms.days_over_limit(week)
   @harm.lateness += i128(after - before) * terms.days_late(week)
   @harm.cost += terms.price_in_parts(week, after) - terms.price_in_parts(week, before)
 
@@ -267,12 +283,12 @@ fn Draft.count(edit self, at: Size, week: Int, before: Int, after: Int) {
   if account.is_stopped(week) == was_stopped { return }
 
   stops = if was_stopped { -1 } else { 1 }
-  stop_cost = i128(account.supplier.stop_cost.units) * parts_per_cent * stops
+  stop_cost = account.supplier.stop_cost.units * stops
   @harm.stops += stops
-  @harm.cost += stop_cost
+  @harm.cost += i128(stop_cost) * parts_per_cent
   if account.supplier.is_essential {
-    @harm.essential_stops += stops
-    @harm.essential_stop_cost += stop_cost
+    @harm.essential_stops.weeks += stops
+    @harm.essential_stops.cost += stop_cost
   }
 }
 

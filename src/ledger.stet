@@ -277,15 +277,15 @@ pub fn needless(books: Books, payments: [Payment]) -> List<Payment> {
     }
   }
 
-  var doubtful = payments.filter(payment => not payment.is_optional)
+  var unexplained = payments.filter(payment => not payment.is_optional)
   for week in 0..books.policy.weeks {
     invariant every payment in payments {
       if is_allowed(books, payment) and not payment.is_optional {
-        doubtful.has(payment) or is_needed(books, payments, payment)
+        unexplained.has(payment) or is_needed(books, payments, payment)
       }
     }
 
-    if doubtful.is_empty() { break }
+    if unexplained.is_empty() { break }
     this_week = Debts(books, payments, week)
     prove is_payment_day(books, this_week.date)
     prove every payment in payments {
@@ -294,10 +294,10 @@ pub fn needless(books: Books, payments: [Payment]) -> List<Payment> {
       }
     }
 
-    doubtful.retain(payment => not keeps_delivering(this_week, payment))
+    unexplained.retain(payment => not keeps_delivering(this_week, payment))
   }
 
-  doubtful
+  unexplained
 }
 
 fn keeps_delivering(debts: Debts, payment: Payment) -> Bool {

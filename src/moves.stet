@@ -22,7 +22,7 @@ pub fn postpone(edit draft: Draft, at: Size, keep: Keep) {
   accepts_partial = draft.accounts[item.supplier].supplier.accepts_partial
   var owed = item.owed, most = if first == 0 { item.terms.amount } else { item.owed[first - 1] }
   for week in first..owed.size {
-    most = min(most, most_owed(draft, at, week, keep))
+    if most > 0 { most = min(most, most_owed(draft, at, week, keep)) }
     owed[week] = if accepts_partial or most == item.terms.amount { most } else { 0 }
   }
 
@@ -38,11 +38,10 @@ pub fn postpone_all(edit draft: Draft, supplier: Size, keep: Keep) {
 fn most_owed(draft: Draft, at: Size, week: Int, keep: Keep) -> Int {
   terms = draft.items[at].terms
   owed = draft.items[at].owed[week]
-  loses_discount = owed == 0 and terms.discount_in(week) > terms.discount_in(week + 1)
   if keep.promised and terms.days_past_promise(week) > 0 { return owed }
   if keep.limit and terms.days_over_limit(week) > 0 { return owed }
   if keep.due and terms.days_late(week) > 0 { return owed }
-  if keep.discount and loses_discount { return owed }
+  if keep.discount and owed == 0 and terms.discount_lost(week) > 0 { return owed }
 
   account = draft.accounts[draft.items[at].supplier]
   if not keep.delivering or account.is_stopped(week) { return terms.amount }

@@ -13,7 +13,13 @@ const seed = 1
 
 // The pairs to trade grow with the square of the number of bills, and so does the effort, until
 // that takes a few seconds. Every bill gets a fair share however many there are.
-fn effort_for(bills: Size) -> Int { max(3000 * bills, min(100 * bills * bills, 4_000_000)) }
+const effort_per_pair = 100
+const max_effort_for_pairs = 4_000_000
+const effort_per_bill = 3000
+
+fn effort_for(bills: Size) -> Int {
+  max(effort_per_bill * bills, min(effort_per_pair * bills * bills, max_effort_for_pairs))
+}
 
 // A draft that has been searched already, and then changed in part, gets less of that effort, or
 // none.
@@ -33,6 +39,14 @@ const trades_per_pair = 30
 const sure_trades = 400
 
 const max_picks = 60  // How many bills a trade looks at for the cash that it needs.
+
+// The odds of each choice that a trade makes. The plans of large books depend on them.
+const odds_of_putting_off_another = 0.5  // Before any cash is known to be short.
+const odds_of_several_discounts = 0.2
+const odds_of_settling_one_bill = 0.5  // In place of ending a run of its supplier's stops.
+const odds_of_ending_inessential_stops = 0.5
+const odds_of_splitting_first = 0.5
+const odds_of_cheapest_now = 0.5  // In place of the bills that are cheapest for a later week.
 
 type Search {
   rng: Rng,
@@ -62,10 +76,12 @@ pub fn improve(edit draft: Draft, length: Length = :full) {
 fn Search.trade(edit self, edit draft: Draft) {
   wanted = @any_bill()
   var displaced = List<Size>()
-  while @rng.chance(0.5) { displaced.push(@put_off(edit draft, @any_bill())) }
+  while @rng.chance(odds_of_putting_off_another) {
+    displaced.push(@put_off(edit draft, @any_bill()))
+  }
 
   // An essential supplier's deliveries may be affordable only with several discounts at once.
-  if draft.stage is :essentials and @rng.chance(0.2) {
+  if draft.stage is :essentials and @rng.chance(odds_of_several_discounts) {
     bills = @shuffled_bills(draft, draft.items[wanted].supplier)
     for at in bills[..@rng.between(1, bills.size)] {
       if moves.take_discount(edit draft, at) { displaced.push(at) }
@@ -112,7 +128,7 @@ fn Search.put_off(edit self, edit draft: Draft, at: Size) -> Size {
 fn Search.force(edit self, edit draft: Draft, at: Size) {
   supplier = draft.items[at].supplier
   first = @rng.between(draft.first_open_week, draft.policy.weeks - 1)
-  if not draft.accounts[supplier].is_stopped(first) or @rng.chance(0.5) {
+  if not draft.accounts[supplier].is_stopped(first) or @rng.chance(odds_of_settling_one_bill) {
     return moves.pay_down(edit draft, at, first)
   }
 
@@ -127,7 +143,8 @@ fn Search.refill(edit self, edit draft: Draft, bills: [Size]) {
   for at in bills {
     supplier = draft.items[at].supplier
     account = draft.accounts[supplier]
-    if account.has_stop() and (account.supplier.is_essential or @rng.chance(0.5)) {
+    if not account.has_stop() { continue }
+    if account.supplier.is_essential or @rng.chance(odds_of_ending_inessential_stops) {
       shuffled = @shuffled_bills(draft, supplier)
       deliveries.try_to_end_stops(edit draft, supplier, :in_order(shuffled))
     }
@@ -139,7 +156,7 @@ fn Search.refill(edit self, edit draft: Draft, bills: [Size]) {
   }
 
   // A partial payment takes any cash that there is, so whole bills often get the first turn.
-  may_split = @rng.chance(0.5)
+  may_split = @rng.chance(odds_of_splitting_first)
   for at in bills {
     moves.pay_when_possible(edit draft, at, may_split: may_split)
   }
@@ -182,7 +199,12 @@ fn Search.trade_whole(edit self, edit draft: Draft, take suppliers: List<Size>) 
     for supplier in suppliers {
       if not draft.accounts[supplier].has_stop() { continue }
       @count_restoring(draft, supplier)
-      choice: Choice = if @rng.chance(0.5) { :cheapest } else { :cheapest_for(@rng.below(end)) }
+      choice: Choice = if @rng.chance(odds_of_cheapest_now) {
+        :cheapest
+      } else {
+        :cheapest_for(@rng.below(end))
+      }
+
       deliveries.try_to_end_stops(edit draft, supplier, choice, end)
     }
   }

@@ -106,7 +106,7 @@ pub fn Terms.stops_deliveries(self, week: Int) -> Bool {
   @stop_after_days is some(days) and @days_late(week) > days
 }
 
-fn Terms.discount_lost(self, week: Int) -> Int { @discount_in(week) - @discount_in(week + 1) }
+pub fn Terms.discount_lost(self, week: Int) -> Int { @discount_in(week) - @discount_in(week + 1) }
 
 // A bill that was past due before the plan began has had its fee already.
 pub fn Terms.fee(self, week: Int) -> Int {
