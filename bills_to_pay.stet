@@ -8,6 +8,7 @@ import ./src/ledger
 import ./src/plan
 import ./src/promises
 import ./src/risk
+import ./src/shortfalls
 import ./src/terms
 
 // What the bookkeeper supplies.
@@ -28,7 +29,7 @@ pub type Reason = plan.Reason
 pub type Deferral = plan.Deferral
 pub type Price = terms.Price
 pub type Stop = plan.Stop
-pub type Shortfall = plan.Shortfall
+pub type Shortfall = shortfalls.Shortfall
 pub type Risk = risk.Risk
 pub type BrokenPromise = promises.BrokenPromise
 pub type Low = cash.Low

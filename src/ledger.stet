@@ -320,6 +320,13 @@ pub proof fn never_causes_overdraft(ledger: Ledger, date: Date) {
     == min(0, cash.cents_before_bills(ledger.books, date))
 }
 
+// Whether a forecast has the balances that a ledger's payments lead to.
+pub spec fn projects(forecast: Forecast, chosen: Ledger) -> Bool {
+  every date: Date {
+    forecast.cents_on(date) == cents_on(chosen.books, chosen.payments, date)
+  }
+}
+
 pub fn forecast_with(books: Books, payments: [Payment]) -> Forecast {
   claim every date: Date { result.cents_on(date) == cents_on(books, payments, date) }
 

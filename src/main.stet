@@ -7,8 +7,9 @@ import time { Date }
 import ./books { Amount, Balance, Books, Days, Policy, Weeks }
 import ./export { Listing }
 import ./input { Sheet }
-import ./plan { Plan, has_unmet_obligation }
+import ./plan { Plan }
 import ./report
+import ./shortfalls { has_unmet_obligation }
 
 // Chooses which bills to pay each week. FOLDER holds suppliers.csv, bills.csv, receipts.csv and
 // obligations.csv.

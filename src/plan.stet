@@ -9,10 +9,11 @@ import time { Date }
 import ./books { Books, Money, Obligation, Receipt }
 import ./cash { Forecast, Low }
 import ./debts { Debts, is_stopped, owed_on, would_stop }
-import ./ledger { Ledger, Payment }
+import ./ledger { Ledger, Payment, projects }
 import ./planner
 import ./promises { BrokenPromise, lists_broken }
 import ./risk { Risk, WorstCase, lists_counted, lists_risks }
+import ./shortfalls { Shortfall, find_shortfalls, has_unmet_obligation, is_short }
 import ./terms { Price, Terms, is_charged, lost_discount }
 
 // The weightiest reason why a payment can't wait another week.
@@ -42,9 +43,6 @@ pub data Week {
   stops: List<Stop>,
   balance: Money,  // At the end of the payment day.
 }
-
-// An obligation that falls on a day when the account is overdrawn, with no supplier paid before it.
-pub data Shortfall { obligation: Obligation, missing: Money }
 
 pub type Plan {
   pub readonly ledger: Ledger,
@@ -77,17 +75,6 @@ pub type Plan {
       @low.balance.units <= ledger.cents_on(@ledger.books, @ledger.payments, date)
     }
   }
-
-// Whether that much would be missing even if no supplier were paid.
-pub spec fn is_short(books: Books, shortfall: Shortfall) -> Bool {
-  books.obligations.has(shortfall.obligation)
-    and shortfall.missing > 0
-    and shortfall.missing.units == -cash.cents_before_bills(books, shortfall.obligation.date)
-}
-
-pub spec fn has_unmet_obligation(books: Books) -> Bool {
-  any due in books.obligations { cash.cents_before_bills(books, due.date) < 0 }
-}
 
 pub spec fn payments_in(list: [Listed]) -> [Payment] { list.map(listed => listed.payment) }
 
@@ -288,12 +275,6 @@ pub fn Plan.cost(self) -> Money {
   })
 }
 
-spec fn projects(forecast: Forecast, chosen: Ledger) -> Bool {
-  every date: Date {
-    forecast.cents_on(date) == ledger.cents_on(chosen.books, chosen.payments, date)
-  }
-}
-
 // The lists are worked out from the ledger alone, so they show what the payments really lead to.
 fn list_weeks(chosen: Ledger, forecast: Forecast, worst: WorstCase) -> List<Week> {
   proved require projects(forecast, chosen), identical(worst.books, chosen.books)
@@ -419,30 +400,4 @@ fn reason_for(debts: Debts, payment: Payment) -> Reason {
   avoids_interest = terms.days_late(debts.week) > 0 and terms.monthly_interest > 0
   avoids_fee = terms.fee(debts.week) > 0 and debts.owed[payment.bill] == 0
   if avoids_interest or avoids_fee { :late_charges } else { :due }
-}
-
-fn find_shortfalls(chosen: Ledger, forecast: Forecast) -> List<Shortfall> {
-  proved require projects(forecast, chosen)
-  claim every shortfall in result { is_short(chosen.books, shortfall) }
-  claim every due in chosen.books.obligations {
-    forecast.cents_on(due.date) >= 0 or result.any(shortfall => shortfall.obligation == due)
-  }
-
-  claim result.is_empty() == not has_unmet_obligation(chosen.books)
-
-  var balances = Map<Date, Money>(), shortfalls = List<Shortfall>()
-  obligations = chosen.books.obligations.sorted_by(each => each.date)
-  for done, obligation in obligations {
-    invariant every date, balance in balances { balance.units == forecast.cents_on(date) }
-    invariant every due in obligations[..done] {
-      cash.cents_before_bills(chosen.books, due.date) >= 0 and forecast.cents_on(due.date) >= 0
-        or shortfalls.any(shortfall => shortfall.obligation == due)
-    }
-
-    proof ledger.never_causes_overdraft(chosen, obligation.date)
-    balance = balances.get_or_insert_by(obligation.date, () => forecast.balance_on(obligation.date))
-    if balance < 0 { shortfalls.push(Shortfall { obligation, missing: -balance }) }
-  }
-
-  shortfalls
 }

@@ -1,7 +1,7 @@
 import random
 import ./books { Bill, Supplier }
 import ./model
-import ./samples { books_of, day, owe, payroll, receive }
+import ./samples { books_of, day, owe }
 
 test "each week lists what's paid and why, and what each deferral costs" {
   dairy = Supplier {
@@ -89,16 +89,6 @@ test "a partial payment isn't said to avoid a fee or a lost discount that it lea
   var books = books_of([supplier], cash: 300, weeks: 1)
   owe(edit books, "Mill", 1000, due: 3, issued: -8)
   expect Plan(books).weeks[0].payments.map(listed => listed.reason) == [reason]
-}
-
-test "a payroll that can't be met is reported with what's missing" {
-  var books = books_of([], cash: 100)
-  payroll(edit books, 300, on: 20)
-  payroll(edit books, 100, on: 6)
-  receive(edit books, 50, on: 9)
-  plan = Plan(books)
-  expect plan.shortfalls == [Shortfall { obligation: books.obligations[0], missing: 250 }]
-  expect plan.low == Low { date: day(20), balance: -250 }
 }
 
 type BillCount = Int where 0 <= it <= 9

@@ -2,9 +2,10 @@
 
 import unicode { Align }
 import ./books { Books, Money, Obligation }
-import ./plan { Plan, Shortfall, Week }
+import ./plan { Plan, Week }
 import ./promises { BrokenPromise }
 import ./risk { Risk }
+import ./shortfalls { Shortfall }
 
 pub fn text_of(plan: Plan) -> Text {
   var sections: List<Text> = [summary(plan)]
