@@ -10,6 +10,7 @@ import ./src/promises
 import ./src/risk
 import ./src/shortfalls
 import ./src/terms
+import ./src/weekly
 
 // What the bookkeeper supplies.
 pub type Books = books.Books
@@ -23,12 +24,12 @@ pub type Problem = books.Problem
 
 // What she gets back.
 pub type Plan = plan.Plan
-pub type Week = plan.Week
-pub type Listed = plan.Listed
-pub type Reason = plan.Reason
-pub type Deferral = plan.Deferral
+pub type Week = weekly.Week
+pub type Listed = weekly.Listed
+pub type Reason = weekly.Reason
+pub type Deferral = weekly.Deferral
 pub type Price = terms.Price
-pub type Stop = plan.Stop
+pub type Stop = weekly.Stop
 pub type Shortfall = shortfalls.Shortfall
 pub type Risk = risk.Risk
 pub type BrokenPromise = promises.BrokenPromise

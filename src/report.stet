@@ -2,10 +2,11 @@
 
 import unicode { Align }
 import ./books { Books, Money, Obligation }
-import ./plan { Plan, Week }
+import ./plan { Plan }
 import ./promises { BrokenPromise }
 import ./risk { Risk }
 import ./shortfalls { Shortfall }
+import ./weekly { Week }
 
 pub fn text_of(plan: Plan) -> Text {
   var sections: List<Text> = [summary(plan)]
