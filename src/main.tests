@@ -1,131 +1,116 @@
 // These tests run the real main on a simulated machine.
 import random
-import server/scenarios { CommandResult, run_command, start_command, write_file }
+import server/scenarios { CommandResult, run_command, start_command }
 import ./books { Money }
 import ./ledger { Payment }
 import ./model
 import ./samples { day }
+import ./sheets { Headings, Sheets, example, example_policy, numbered, options_of, sheets_of }
 import ./terms { Price }
 
-const suppliers: Str = embed "../example/suppliers.csv"
-const bills: Str = embed "../example/bills.csv"
-const receipts: Str = embed "../example/receipts.csv"
-const obligations: Str = embed "../example/obligations.csv"
 const example_plan: Str = embed "../example/plan.txt"
 
-const policy = "--start 2027-01-08 --cushion 2000 --weeks 4 --wait-limit 45"
-const promise_heading = "supplier,invoice,issued,due,amount,disputed,promised"
+fn with_sheets(client: Sheets, scene: fn()) {
+  files = client.files()
+  scenarios.run(main, autostart: false, files: files.map(file => (file.0[..], file.1.bytes)), scene)
+}
 
-fn with_example(scene: fn()) {
-  files = [
-    ("in/suppliers.csv", suppliers),
-    ("in/bills.csv", bills),
-    ("in/receipts.csv", receipts),
-    ("in/obligations.csv", obligations),
-  ]
-
-  scenarios.run(main, autostart: false, files: files.map(x => (x.0, x.1.bytes)), scene)
+// Plans from 2027-01-08, which is day 0 of the sample books.
+fn run_on(client: Sheets, options: Str) -> CommandResult {
+  var run = CommandResult {}
+  with_sheets(client, () => { run = run_command("in --start 2027-01-08 {options}") })
+  run
 }
 
 test "the example's plan is printed" with scenarios {
-  with_example(() => {
-    expect run_command("in {policy} --cash 6500") == CommandResult { stdout: example_plan }
-  })
+  expect run_on(example(), "{example_policy} --cash 6500") == CommandResult { stdout: example_plan }
 }
 
 test "a plan that can't protect everything says so first, and fails if payroll is short"
     with scenarios {
-  with_example(() => {
-    run = run_command("in {policy} --cash -1000")
-    expect run.exit_code == 1
-    expect run.stdout.split_text("\n\n").get(1) == """
-      Warnings
-        Payroll can't be met on 2027-01-15 (Wages): cash is 2,300.00 short.
-        Cash falls below the cushion, to -2,300.00 on 2027-01-15.
-        Stone Mill is essential, and won't deliver for 2 weeks, first on 2027-01-08.
-        Valley Dairy is essential, and won't deliver for 4 weeks, first on 2027-01-08.
-        Oven Repair 1094 waits beyond the limit, from the week of 2027-01-22.
-      """
-  })
+  run = run_on(example(), "{example_policy} --cash -1000")
+  expect run.exit_code == 1
+  expect run.stdout.split_text("\n\n").get(1) == """
+    Warnings
+      Payroll can't be met on 2027-01-15 (Wages): cash is 2,300.00 short.
+      Cash falls below the cushion, to -2,300.00 on 2027-01-15.
+      Stone Mill is essential, and won't deliver for 2 weeks, first on 2027-01-08.
+      Valley Dairy is essential, and won't deliver for 4 weeks, first on 2027-01-08.
+      Oven Repair 1094 waits beyond the limit, from the week of 2027-01-22.
+    """
 }
 
 test "broken promises are listed as entered, after essential stops and before overlong waits"
     with scenarios {
-  with_example(() => {
-    write_sheet("bills", promise_heading, [
+  client = Sheets {
+    suppliers: example().suppliers,
+    bills: [
       "Oven Repair,1094,2026-11-10,,1600.00,,2027-01-20",
       "Valley Dairy,7781,2026-12-18,,940.50,,2027-01-07",
-    ])
+    ],
+  }
 
-    write_sheet("receipts", receipts, [])
-    write_sheet("obligations", obligations, [])
-    run = run_command("in {policy} --cash 100")
-    expect run.exit_code == 0
-    expect run.stdout.split_text("\n\n").get(1) == """
-      Warnings
-        Cash falls below the cushion, to 100.00 on 2027-01-08.
-        Valley Dairy is essential, and won't deliver for 4 weeks, first on 2027-01-08.
-        Oven Repair 1094 was promised by 2027-01-20, and isn't paid by then.
-        Valley Dairy 7781 was promised by 2027-01-07, and isn't paid by then.
-        Oven Repair 1094 waits beyond the limit, from the week of 2027-01-22.
-      """
-  })
+  run = run_on(client, "{example_policy} --cash 100")
+  expect run.exit_code == 0
+  expect run.stdout.split_text("\n\n").get(1) == """
+    Warnings
+      Cash falls below the cushion, to 100.00 on 2027-01-08.
+      Valley Dairy is essential, and won't deliver for 4 weeks, first on 2027-01-08.
+      Oven Repair 1094 was promised by 2027-01-20, and isn't paid by then.
+      Valley Dairy 7781 was promised by 2027-01-07, and isn't paid by then.
+      Oven Repair 1094 waits beyond the limit, from the week of 2027-01-22.
+    """
 }
 
 test "a payment from the cushion is marked" with scenarios {
-  with_example(() => {
-    run = run_command("in {policy} --cash 5000")
-    expect run.exit_code == 0
-    expect run.stdout.contains("Cash falls below the cushion, to 909.50 on 2027-01-15.")
-    expect run.stdout.contains("keeps deliveries coming, from the cushion")
-  })
+  run = run_on(example(), "{example_policy} --cash 5000")
+  expect run.exit_code == 0
+  expect run.stdout.contains("Cash falls below the cushion, to 909.50 on 2027-01-15.")
+  expect run.stdout.contains("keeps deliveries coming, from the cushion")
 }
 
 test "the summary counts the doubtful receipts, at their expected amounts" with scenarios {
-  with_example(() => {
-    write_file(
-      "in/receipts.csv",
-      """
-        name,date,amount,latest,at_least
-        Hotel,2027-01-12,4000,2027-01-26,
-        Sublet,2027-01-12,100,2027-01-12,100
-        Shop,2027-01-13,500,,300
-        """,
-    )
-    expect run_command("in {policy} --cash 6500").stdout.lines()[3..5] == [
-      "  Payrolls listed              up to 2027-02-12",
-      "  Doubtful receipts            2, for 4,500.00",
-    ]
-  })
+  var client = example()
+  client.headings.receipts = "name,date,amount,latest,at_least"
+  client.receipts = [
+    "Hotel,2027-01-12,4000,2027-01-26,",
+    "Sublet,2027-01-12,100,2027-01-12,100",
+    "Shop,2027-01-13,500,,300",
+  ]
+
+  expect run_on(client, "{example_policy} --cash 6500").stdout.lines()[3..5] == [
+    "  Payrolls listed              up to 2027-02-12",
+    "  Doubtful receipts            2, for 4,500.00",
+  ]
 }
 
 test "a list is printed as CSV, with any warnings kept out of it" with scenarios {
-  with_example(() => {
-    run = run_command("in {policy} --cash 5000 --csv payments")
-    expect run.stdout.lines()[1]
-      == "2027-01-08,Stone Mill,M-311,1850.00,0.00,950.00,deliveries,true,false"
-    expect run.stderr == "warning: Cash falls below the cushion, to 909.50 on 2027-01-15.\n"
-  })
+  run = run_on(example(), "{example_policy} --cash 5000 --csv payments")
+  expect run.stdout.lines()[1]
+    == "2027-01-08,Stone Mill,M-311,1850.00,0.00,950.00,deliveries,true,false"
+  expect run.stderr == "warning: Cash falls below the cushion, to 909.50 on 2027-01-15.\n"
 }
 
 test "bad input gets a message and no plan" with scenarios {
-  with_example(() => {
-    expect run_command("out {policy} --cash 1")
+  with_sheets(example(), () => {
+    expect run_command("out --start 2027-01-08 {example_policy} --cash 1")
       == refusal(`"out/suppliers.csv": no such file or folder`)
     expect run_command("in --start 9999-12-30 --cash 1 --cushion 1")
       == refusal("--start: that runs past the year 9999")
-    expect run_command("in {policy} --cash 1.005").exit_code == 2
-
-    write_file("in/bills.csv", bills + "stone mill,M-311,2026-12-04,,2800.00,\n")
-    expect run_command("in {policy} --cash 1")
-      == refusal("bills.csv: this invoice is listed twice for its supplier, on line 12")
   })
+
+  expect run_on(example(), "{example_policy} --cash 1.005").exit_code == 2
+
+  var client = example()
+  client.bills.push("stone mill,M-311,2026-12-04,,2800.00,")
+  expect run_on(client, "{example_policy} --cash 1")
+    == refusal("bills.csv: this invoice is listed twice for its supplier, on line 12")
 }
 
 test "a plan that's lost in a closed pipe gets a message and exit code 3" with scenarios {
   options = each("", "--csv payments")
-  with_example(() => {
-    command = start_command("in {policy} --cash -1000 {options}")
+  with_sheets(example(), () => {
+    command = start_command("in --start 2027-01-08 {example_policy} --cash -1000 {options}")
     command.close_output()
     expect command.wait_for_exit(10s) == 3
     expect command.stderr().contains("bills-to-pay: the plan is incomplete")
@@ -143,44 +128,6 @@ fn any_books(seed: u64, bill_count: BillCount) -> Books {
   var client = model.random_books(edit rng, bill_count, step: 1, has_partial: true)
   if rng.chance(0.6) { model.add_doubts(edit client, edit rng, 4) }
   if rng.chance(0.6) { model.with_promises(client, edit rng) } else { client }
-}
-
-// Writes the books as sheets, and runs the command on them. No name in them needs quotes.
-fn run_on(client: Books, options: Str = "") -> CommandResult {
-  supplier_rows = client.suppliers.map(each => {
-    limit = each.credit_limit.map(amount => amount.text()) else ""
-    days = each.stop_after_days.map(number => "{number}") else ""
-    "{each.name},{each.net_days},{each.discount},{each.discount_days},{each.late_fee},"
-      + "{each.monthly_interest},{limit},{days},{each.stop_cost},{each.is_essential},"
-      + "{each.accepts_partial}"
-  })
-
-  write_sheet("suppliers", suppliers, supplier_rows)
-  write_sheet("bills", promise_heading, client.bills.map(each => {
-    name = client.suppliers[each.supplier].name
-    promised = each.promised.map(date => "{date}") else ""
-    "{name},{each.invoice},{each.issued},{each.due},{each.amount},{each.is_disputed},{promised}"
-  }))
-
-  write_sheet("receipts", "name,date,amount,latest,at_least", client.receipts.map(each => {
-    latest = each.latest.map(date => "{date}") else ""
-    at_least = each.at_least.map(amount => amount.text()) else ""
-    "{each.name},{each.date},{each.amount},{latest},{at_least}"
-  }))
-
-  write_sheet("obligations", obligations, client.obligations.map(each => {
-    "{each.name},{each.date},{each.amount},{each.is_payroll}"
-  }))
-
-  Policy { start, weeks, cash, cushion, wait_limit } = client.policy
-  run_command(
-    "in --start {start} --weeks {weeks} --cash {cash} --cushion {cushion} "
-      + "--wait-limit {wait_limit} {options}"
-  )
-}
-
-fn write_sheet(name: Str, example: Str, rows: [Text]) {
-  write_file("in/{name}.csv", "{example.lines()[0]}\n{rows.join("\n")}\n")
 }
 
 // The warnings about obligations, stops, promises and waits that the model finds.
@@ -237,23 +184,21 @@ test "every output warns of each shortfall, risk, essential stop, broken promise
   expected = expected_warnings(client, payments).sorted()
   is_short = expected.any(line => line.contains("can't be met"))
   is_low = model.lowest_balance(client, payments, day(0)) < client.policy.cushion
-  with_example(() => {
-    for options in ["", "--csv payments", "--csv deferrals"] {
-      run = run_on(client, options)
-      expect run.exit_code == if is_short { 1 } else { 0 }
+  for options in ["", "--csv payments", "--csv deferrals"] {
+    run = run_on(sheets_of(client), "{options_of(client)} {options}")
+    expect run.exit_code == if is_short { 1 } else { 0 }
 
-      section = run.stdout.split_text("\n\n").first_where(text => text.starts_with("Warnings\n"))
-      printed = if options == "" {
-        section?.trim_prefix("Warnings\n") else ""
-      } else {
-        run.stderr[..]
-      }
-
-      lines = printed.lines().map(line => "{line.trim().trim_prefix("warning: ")}")
-      expect lines.filter(line => not line.starts_with("Cash falls")).sorted() == expected
-      expect lines.any(line => line.starts_with("Cash falls below the cushion")) == is_low
+    section = run.stdout.split_text("\n\n").first_where(text => text.starts_with("Warnings\n"))
+    printed = if options == "" {
+      section?.trim_prefix("Warnings\n") else ""
+    } else {
+      run.stderr[..]
     }
-  })
+
+    lines = printed.lines().map(line => "{line.trim().trim_prefix("warning: ")}")
+    expect lines.filter(line => not line.starts_with("Cash falls")).sorted() == expected
+    expect lines.any(line => line.starts_with("Cash falls below the cushion")) == is_low
+  }
 }
 
 // A row of a printed table, up to its last figure. A figure is written as it is in CSV.
@@ -288,60 +233,60 @@ test "the printed lists have just the plan's payments, deferrals and stops, as t
 ) with scenarios {
   client = any_books(seed, bill_count)
   plan = Plan(client)
-  with_example(() => {
-    sections = run_on(client).stdout
-    var payment_rows = List<List<Text>>(), deferral_rows = List<List<Text>>()
-    for week in plan.weeks {
-      date = "{week.date}"
-      section = sections.split_text("\n\n").first_where(text => text.starts_with(date))
-        else panic("each week has a section")
+  written = sheets_of(client)
+  policy = options_of(client)
+  sections = run_on(written, policy).stdout
+  var payment_rows = List<List<Text>>(), deferral_rows = List<List<Text>>()
+  for week in plan.weeks {
+    date = "{week.date}"
+    section = sections.split_text("\n\n").first_where(text => text.starts_with(date))
+      else panic("each week has a section")
 
-      payments = week.payments.map(listed => {
-        row_of(client, listed.payment.bill, [
-          listed.payment.amount,
-          listed.payment.discount,
-          listed.still_owed,
-        ])
-      })
+    payments = week.payments.map(listed => {
+      row_of(client, listed.payment.bill, [
+        listed.payment.amount,
+        listed.payment.discount,
+        listed.still_owed,
+      ])
+    })
 
-      deferrals = week.deferrals.map(deferral => {
-        Price { lost_discount, late_fee, interest } = deferral.price
-        row_of(client, deferral.bill, [
-          deferral.amount,
-          lost_discount,
-          late_fee,
-          interest,
-          lost_discount + late_fee + interest,
-        ])
-      })
+    deferrals = week.deferrals.map(deferral => {
+      Price { lost_discount, late_fee, interest } = deferral.price
+      row_of(client, deferral.bill, [
+        deferral.amount,
+        lost_discount,
+        late_fee,
+        interest,
+        lost_discount + late_fee + interest,
+      ])
+    })
 
-      stops: List<List<Text>> =
-        week.stops.map(stop => [client.suppliers[stop.supplier].name, stop.cost.text()])
-      expect rows_under(section, "Pay", 5) == payments
-      expect rows_under(section, "Defer", 7) == deferrals
-      expect rows_under(section, "No deliveries", 2) == stops
+    stops: List<List<Text>> =
+      week.stops.map(stop => [client.suppliers[stop.supplier].name, stop.cost.text()])
+    expect rows_under(section, "Pay", 5) == payments
+    expect rows_under(section, "Defer", 7) == deferrals
+    expect rows_under(section, "No deliveries", 2) == stops
 
-      counted = week.counts_on.map(each => {
-        "  Counts on {each.name}: {each.amount.text().with_commas()}, expected {each.date}\n"
-      })
+    counted = week.counts_on.map(each => {
+      "  Counts on {each.name}: {each.amount.text().with_commas()}, expected {each.date}\n"
+    })
 
-      expect (section.cut('\n').1 else "").starts_with(counted.join(""))
-      expect section.count("Counts on") == counted.size
+    expect (section.cut('\n').1 else "").starts_with(counted.join(""))
+    expect section.count("Counts on") == counted.size
 
-      for at, listed in week.payments {
-        marks = [not listed.payment.is_optional, not counted.is_empty()].map(mark => "{mark}")
-        payment_rows.push([date] + payments[at] + ["{listed.reason.name}"] + marks)
-      }
-
-      for row in deferrals { deferral_rows.push([date] + row[..6] + ["0.00", row[6]]) }
-      for row in stops {
-        deferral_rows.push([date, row[0], "", "", "", "", "", row[1], row[1]])
-      }
+    for at, listed in week.payments {
+      marks = [not listed.payment.is_optional, not counted.is_empty()].map(mark => "{mark}")
+      payment_rows.push([date] + payments[at] + ["{listed.reason.name}"] + marks)
     }
 
-    expect csv_rows(run_on(client, "--csv payments").stdout, 9) == payment_rows
-    expect csv_rows(run_on(client, "--csv deferrals").stdout, 9) == deferral_rows
-  })
+    for row in deferrals { deferral_rows.push([date] + row[..6] + ["0.00", row[6]]) }
+    for row in stops {
+      deferral_rows.push([date, row[0], "", "", "", "", "", row[1], row[1]])
+    }
+  }
+
+  expect csv_rows(run_on(written, "{policy} --csv payments").stdout, 9) == payment_rows
+  expect csv_rows(run_on(written, "{policy} --csv deferrals").stdout, 9) == deferral_rows
 }
 
 fn row_of(client: Books, at: Size, figures: [Money]) -> List<Text> {
@@ -349,572 +294,523 @@ fn row_of(client: Books, at: Size, figures: [Money]) -> List<Text> {
   [client.suppliers[bill.supplier].name, bill.invoice] + figures.map(figure => figure.text())
 }
 
-// Runs the command on these rows. Only the receipts come with their heading.
-fn run_on_rows(
-  options: Str,
-  supplier_rows: [Text],
-  bill_rows: [Text],
-  receipt_rows: [Text],
-  obligation_rows: [Text],
-) -> CommandResult {
-  write_sheet("suppliers", suppliers, supplier_rows)
-  write_sheet("bills", bills, bill_rows)
-  write_sheet("receipts", receipt_rows[0], receipt_rows[1..])
-  write_sheet("obligations", obligations, obligation_rows)
-  run_command("in --start 2027-01-08 {options}")
-}
-
 test "a bill waits for a receipt that payroll needs, and its list counts on it" with scenarios {
-  with_example(() => {
-    run = run_on_rows(
-      "--cash 6000.00 --cushion 500.00 --weeks 2",
-      ["Oven Repair,30,0.00,0,0.00,0.00,,,0.00,no,no"],
-      ["Oven Repair,1094,2026-11-29,2026-12-29,1500.00,no"],
-      ["name,date,amount,latest,at_least", "Hotel,2027-01-12,4000.00,2027-01-26,"],
-      ["Wages,2027-01-15,5000.00,yes"],
-    )
+  client = Sheets {
+    suppliers: ["Oven Repair,30,0.00,0,0.00,0.00,,,0.00,no,no"],
+    bills: ["Oven Repair,1094,2026-11-29,2026-12-29,1500.00,no,"],
+    receipts: ["Hotel,2027-01-12,4000.00,2027-01-26,"],
+    obligations: ["Wages,2027-01-15,5000.00,yes"],
+  }
 
-    expect run.exit_code == 0
-    expect run.stdout == """
-      Plan for 2 weeks from 2027-01-08
-        Lowest cash                  3,500.00 on 2027-01-15
-        Cushion                      500.00
-        Payrolls listed              up to 2027-01-15
-        Doubtful receipts            1, for 4,000.00
-        Cost of deferrals and stops  0.00
+  run = run_on(client, "--cash 6000.00 --cushion 500.00 --weeks 2")
+  expect run.exit_code == 0
+  expect run.stdout == """
+    Plan for 2 weeks from 2027-01-08
+      Lowest cash                  3,500.00 on 2027-01-15
+      Cushion                      500.00
+      Payrolls listed              up to 2027-01-15
+      Doubtful receipts            1, for 4,000.00
+      Cost of deferrals and stops  0.00
 
-      2027-01-08: pay 0.00, and end the day with 6,000.00
-        Defer        Invoice    Amount  Lost discount  Late fee  Interest  Price  Days late
-        Oven Repair  1094     1,500.00              -         -         -      -         17
+    2027-01-08: pay 0.00, and end the day with 6,000.00
+      Defer        Invoice    Amount  Lost discount  Late fee  Interest  Price  Days late
+      Oven Repair  1094     1,500.00              -         -         -      -         17
 
-      2027-01-15: pay 1,500.00, and end the day with 3,500.00
-        Counts on Hotel: 4,000.00, expected 2027-01-12
-        Pay          Invoice    Amount  Discount  Still owed  Why
-        Oven Repair  1094     1,500.00         -           -  is due
+    2027-01-15: pay 1,500.00, and end the day with 3,500.00
+      Counts on Hotel: 4,000.00, expected 2027-01-12
+      Pay          Invoice    Amount  Discount  Still owed  Why
+      Oven Repair  1094     1,500.00         -           -  is due
 
-      Every bill, as of 2027-01-22
-        Supplier     Invoice    Billed      Paid  Discount  Deferred  Price
-        Oven Repair  1094     1,500.00  1,500.00         -         -      -
-        Total                 1,500.00  1,500.00         -         -      -
+    Every bill, as of 2027-01-22
+      Supplier     Invoice    Billed      Paid  Discount  Deferred  Price
+      Oven Repair  1094     1,500.00  1,500.00         -         -      -
+      Total                 1,500.00  1,500.00         -         -      -
 
-      """
-  })
+    """
 }
 
 test "the same bill is paid at once if the receipt is certain" with scenarios {
-  with_example(() => {
-    run = run_on_rows(
-      "--cash 6000.00 --cushion 500.00 --weeks 2 --csv payments",
-      ["Oven Repair,30,0.00,0,0.00,0.00,,,0.00,no,no"],
-      ["Oven Repair,1094,2026-11-29,2026-12-29,1500.00,no"],
-      ["name,date,amount", "Hotel,2027-01-12,4000.00"],
-      ["Wages,2027-01-15,5000.00,yes"],
-    )
+  client = Sheets {
+    headings: Headings { receipts: "name,date,amount" },
+    suppliers: ["Oven Repair,30,0.00,0,0.00,0.00,,,0.00,no,no"],
+    bills: ["Oven Repair,1094,2026-11-29,2026-12-29,1500.00,no,"],
+    receipts: ["Hotel,2027-01-12,4000.00"],
+    obligations: ["Wages,2027-01-15,5000.00,yes"],
+  }
 
-    expect run.exit_code == 0
-    expect run.stdout == """
-      date,supplier,invoice,amount,discount,still_owed,reason,uses_cushion,counts_on_receipts
-      2027-01-08,Oven Repair,1094,1500.00,0.00,0.00,due,false,false
+  run = run_on(client, "--cash 6000.00 --cushion 500.00 --weeks 2 --csv payments")
+  expect run.exit_code == 0
+  expect run.stdout == """
+    date,supplier,invoice,amount,discount,still_owed,reason,uses_cushion,counts_on_receipts
+    2027-01-08,Oven Repair,1094,1500.00,0.00,0.00,due,false,false
 
-      """
-  })
+    """
 }
 
 test "a receipt that may come short is spent only as far as it's sure" with scenarios {
-  with_example(() => {
-    run = run_on_rows(
-      "--cash 3000.00 --cushion 500.00 --weeks 3 --csv payments",
-      ["Power,30,0.00,0,0.00,3.00,,,0.00,no,yes"],
-      ["Power,DEC,2026-11-29,2026-12-29,1800.00,no"],
-      [
-        "name,date,amount,latest,at_least",
-        "Shop takings,2027-01-11,2000.00,,1200.00",
-        "Loan,2027-01-22,5000.00,,",
-      ],
-      ["Wages,2027-01-14,3000.00,yes"],
-    )
+  client = Sheets {
+    suppliers: ["Power,30,0.00,0,0.00,3.00,,,0.00,no,yes"],
+    bills: ["Power,DEC,2026-11-29,2026-12-29,1800.00,no,"],
+    receipts: ["Shop takings,2027-01-11,2000.00,,1200.00", "Loan,2027-01-22,5000.00,,"],
+    obligations: ["Wages,2027-01-14,3000.00,yes"],
+  }
 
-    expect run.exit_code == 0
-    expect run.stdout == """
-      date,supplier,invoice,amount,discount,still_owed,reason,uses_cushion,counts_on_receipts
-      2027-01-08,Power,DEC,700.00,0.00,1100.00,late_charges,false,false
-      2027-01-15,Power,DEC,800.00,0.00,300.00,late_charges,false,true
-      2027-01-22,Power,DEC,300.00,0.00,0.00,late_charges,false,false
+  run = run_on(client, "--cash 3000.00 --cushion 500.00 --weeks 3 --csv payments")
+  expect run.exit_code == 0
+  expect run.stdout == """
+    date,supplier,invoice,amount,discount,still_owed,reason,uses_cushion,counts_on_receipts
+    2027-01-08,Power,DEC,700.00,0.00,1100.00,late_charges,false,false
+    2027-01-15,Power,DEC,800.00,0.00,300.00,late_charges,false,true
+    2027-01-22,Power,DEC,300.00,0.00,0.00,late_charges,false,false
 
-      """
-  })
+    """
 }
 
 test "an essential payment is from the cushion while a refund may never come" with scenarios {
-  with_example(() => {
-    run = run_on_rows(
-      "--cash 4300.00 --cushion 500.00 --weeks 3",
-      ["Mill,30,0.00,0,0.00,0.00,,10,2500.00,yes,no"],
-      ["Mill,M-1,2026-12-04,2027-01-03,1000.00,no"],
-      ["name,date,amount,latest,at_least", "Hotel,2027-01-15,3000.00,2027-01-29,"],
-      ["Wages,2027-01-15,5000.00,yes"],
-    )
+  client = Sheets {
+    suppliers: ["Mill,30,0.00,0,0.00,0.00,,10,2500.00,yes,no"],
+    bills: ["Mill,M-1,2026-12-04,2027-01-03,1000.00,no,"],
+    receipts: ["Hotel,2027-01-15,3000.00,2027-01-29,"],
+    obligations: ["Wages,2027-01-15,5000.00,yes"],
+  }
 
-    expect run.exit_code == 0
-    expect run.stdout == """
-      Plan for 3 weeks from 2027-01-08
-        Lowest cash                  1,300.00 on 2027-01-22
-        Cushion                      500.00
-        Payrolls listed              up to 2027-01-15
-        Doubtful receipts            1, for 3,000.00
-        Cost of deferrals and stops  5,000.00
+  run = run_on(client, "--cash 4300.00 --cushion 500.00 --weeks 3")
+  expect run.exit_code == 0
+  expect run.stdout == """
+    Plan for 3 weeks from 2027-01-08
+      Lowest cash                  1,300.00 on 2027-01-22
+      Cushion                      500.00
+      Payrolls listed              up to 2027-01-15
+      Doubtful receipts            1, for 3,000.00
+      Cost of deferrals and stops  5,000.00
 
-      Warnings
-        Payroll is at risk on 2027-01-15 (Wages): cash could be 700.00 short.
-        Mill is essential, and won't deliver for 2 weeks, first on 2027-01-08.
+    Warnings
+      Payroll is at risk on 2027-01-15 (Wages): cash could be 700.00 short.
+      Mill is essential, and won't deliver for 2 weeks, first on 2027-01-08.
 
-      2027-01-08: pay 0.00, and end the day with 4,300.00
-        Defer  Invoice    Amount  Lost discount  Late fee  Interest  Price  Days late
-        Mill   M-1      1,000.00              -         -         -      -         12
-        No deliveries     Price
-        Mill           2,500.00
+    2027-01-08: pay 0.00, and end the day with 4,300.00
+      Defer  Invoice    Amount  Lost discount  Late fee  Interest  Price  Days late
+      Mill   M-1      1,000.00              -         -         -      -         12
+      No deliveries     Price
+      Mill           2,500.00
 
-      2027-01-15: pay 0.00, and end the day with 2,300.00
-        Defer  Invoice    Amount  Lost discount  Late fee  Interest  Price  Days late
-        Mill   M-1      1,000.00              -         -         -      -         19
-        No deliveries     Price
-        Mill           2,500.00
+    2027-01-15: pay 0.00, and end the day with 2,300.00
+      Defer  Invoice    Amount  Lost discount  Late fee  Interest  Price  Days late
+      Mill   M-1      1,000.00              -         -         -      -         19
+      No deliveries     Price
+      Mill           2,500.00
 
-      2027-01-22: pay 1,000.00, and end the day with 1,300.00
-        Counts on Hotel: 3,000.00, expected 2027-01-15
-        Pay   Invoice    Amount  Discount  Still owed  Why
-        Mill  M-1      1,000.00         -           -  keeps deliveries coming
+    2027-01-22: pay 1,000.00, and end the day with 1,300.00
+      Counts on Hotel: 3,000.00, expected 2027-01-15
+      Pay   Invoice    Amount  Discount  Still owed  Why
+      Mill  M-1      1,000.00         -           -  keeps deliveries coming
 
-      Every bill, as of 2027-01-29
-        Supplier  Invoice    Billed      Paid  Discount  Deferred  Price
-        Mill      M-1      1,000.00  1,000.00         -         -      -
-        Total              1,000.00  1,000.00         -         -      -
+    Every bill, as of 2027-01-29
+      Supplier  Invoice    Billed      Paid  Discount  Deferred  Price
+      Mill      M-1      1,000.00  1,000.00         -         -      -
+      Total              1,000.00  1,000.00         -         -      -
 
-      """
-  })
+    """
 }
 
 test "an essential supplier stops sooner than put payroll at more risk" with scenarios {
-  with_example(() => {
-    run = run_on_rows(
-      "--cash 6000.00 --cushion 500.00 --weeks 2 --csv payments",
-      ["Mill,30,0.00,0,0.00,0.00,,10,2500.00,yes,no", "Windows,30,0.00,0,0.00,0.00,,,0.00,no,no"],
-      ["Mill,M-1,2026-12-04,2027-01-03,800.00,no", "Windows,W-1,2026-12-04,2027-01-03,100.00,no"],
-      ["name,date,amount,latest,at_least", "Tax refund,2027-01-12,4000.00,,0.00"],
-      ["Wages,2027-01-14,5000.00,yes"],
-    )
+  client = Sheets {
+    suppliers: [
+      "Mill,30,0.00,0,0.00,0.00,,10,2500.00,yes,no", "Windows,30,0.00,0,0.00,0.00,,,0.00,no,no",
+    ],
+    bills: [
+      "Mill,M-1,2026-12-04,2027-01-03,800.00,no,", "Windows,W-1,2026-12-04,2027-01-03,100.00,no,",
+    ],
+    receipts: ["Tax refund,2027-01-12,4000.00,,0.00"],
+    obligations: ["Wages,2027-01-14,5000.00,yes"],
+  }
 
-    expect run.exit_code == 0
-    expect run.stdout == """
-      date,supplier,invoice,amount,discount,still_owed,reason,uses_cushion,counts_on_receipts
-      2027-01-08,Mill,M-1,800.00,0.00,0.00,deliveries,true,false
-      2027-01-15,Windows,W-1,100.00,0.00,0.00,due,false,true
+  run = run_on(client, "--cash 6000.00 --cushion 500.00 --weeks 2 --csv payments")
+  expect run.exit_code == 0
+  expect run.stdout == """
+    date,supplier,invoice,amount,discount,still_owed,reason,uses_cushion,counts_on_receipts
+    2027-01-08,Mill,M-1,800.00,0.00,0.00,deliveries,true,false
+    2027-01-15,Windows,W-1,100.00,0.00,0.00,due,false,true
 
-      """
-  })
+    """
 }
 
 test "obligations at risk are listed after those that can't be met" with scenarios {
-  with_example(() => {
-    run = run_on_rows(
-      "--cash 1000.00 --cushion 500.00 --weeks 1",
-      ["Oven Repair,30,0.00,0,0.00,0.00,,,0.00,no,no"],
-      ["Oven Repair,1094,2026-11-29,2026-12-29,1500.00,no"],
-      ["name,date,amount,latest,at_least", "Hotel,2027-01-11,2000.00,2027-01-18,1500.00"],
-      ["Rent,2027-01-13,2500.00,no", "Wages,2027-01-20,1000.00,yes"],
-    )
+  client = Sheets {
+    suppliers: ["Oven Repair,30,0.00,0,0.00,0.00,,,0.00,no,no"],
+    bills: ["Oven Repair,1094,2026-11-29,2026-12-29,1500.00,no,"],
+    receipts: ["Hotel,2027-01-11,2000.00,2027-01-18,1500.00"],
+    obligations: ["Rent,2027-01-13,2500.00,no", "Wages,2027-01-20,1000.00,yes"],
+  }
 
-    expect run.exit_code == 1
-    expect run.stdout == """
-      Plan for 1 week from 2027-01-08
-        Lowest cash                  -500.00 on 2027-01-20
-        Cushion                      500.00
-        Payrolls listed              up to 2027-01-20
-        Doubtful receipts            1, for 2,000.00
-        Cost of deferrals and stops  0.00
+  run = run_on(client, "--cash 1000.00 --cushion 500.00 --weeks 1")
+  expect run.exit_code == 1
+  expect run.stdout == """
+    Plan for 1 week from 2027-01-08
+      Lowest cash                  -500.00 on 2027-01-20
+      Cushion                      500.00
+      Payrolls listed              up to 2027-01-20
+      Doubtful receipts            1, for 2,000.00
+      Cost of deferrals and stops  0.00
 
-      Warnings
-        Payroll can't be met on 2027-01-20 (Wages): cash is 500.00 short.
-        A fixed obligation is at risk on 2027-01-13 (Rent): cash could be 1,500.00 short.
-        Cash falls below the cushion, to -500.00 on 2027-01-20.
+    Warnings
+      Payroll can't be met on 2027-01-20 (Wages): cash is 500.00 short.
+      A fixed obligation is at risk on 2027-01-13 (Rent): cash could be 1,500.00 short.
+      Cash falls below the cushion, to -500.00 on 2027-01-20.
 
-      2027-01-08: pay 0.00, and end the day with 1,000.00
-        Defer        Invoice    Amount  Lost discount  Late fee  Interest  Price  Days late
-        Oven Repair  1094     1,500.00              -         -         -      -         17
+    2027-01-08: pay 0.00, and end the day with 1,000.00
+      Defer        Invoice    Amount  Lost discount  Late fee  Interest  Price  Days late
+      Oven Repair  1094     1,500.00              -         -         -      -         17
 
-      Every bill, as of 2027-01-15
-        Supplier     Invoice    Billed  Paid  Discount  Deferred  Price
-        Oven Repair  1094     1,500.00     -         -  1,500.00      -
-        Total                 1,500.00     -         -  1,500.00      -
+    Every bill, as of 2027-01-15
+      Supplier     Invoice    Billed  Paid  Discount  Deferred  Price
+      Oven Repair  1094     1,500.00     -         -  1,500.00      -
+      Total                 1,500.00     -         -  1,500.00      -
 
-      """
-  })
+    """
 }
 
 test "a list counts only on earlier receipts that may still be missing" with scenarios {
-  with_example(() => {
-    run = run_on_rows(
-      "--cash 500.00 --cushion 500.00 --weeks 2",
-      ["Oven Repair,30,0.00,0,0.00,0.00,,,0.00,no,no"],
-      ["Oven Repair,1094,2026-11-29,2026-12-29,1500.00,no"],
-      [
-        "name,date,amount,latest,at_least",
-        "Hotel,2027-01-13,600.00,2027-01-16,",
-        "School,2027-01-10,500.00,2027-01-15,",
-        "Shop takings,2027-01-11,400.00,,300.00",
-        "Cafe,2027-01-15,900.00,2027-01-22,",
-        "Sublet,2027-01-12,100.00,2027-01-12,100.00",
-      ],
-      [],
-    )
+  client = Sheets {
+    suppliers: ["Oven Repair,30,0.00,0,0.00,0.00,,,0.00,no,no"],
+    bills: ["Oven Repair,1094,2026-11-29,2026-12-29,1500.00,no,"],
+    receipts: [
+      "Hotel,2027-01-13,600.00,2027-01-16,",
+      "School,2027-01-10,500.00,2027-01-15,",
+      "Shop takings,2027-01-11,400.00,,300.00",
+      "Cafe,2027-01-15,900.00,2027-01-22,",
+      "Sublet,2027-01-12,100.00,2027-01-12,100.00",
+    ],
+  }
 
-    expect run.exit_code == 0
-    expect run.stdout == """
-      Plan for 2 weeks from 2027-01-08
-        Lowest cash                  500.00 on 2027-01-08
-        Cushion                      500.00
-        Payrolls listed              none
-        Doubtful receipts            4, for 2,400.00
-        Cost of deferrals and stops  0.00
+  run = run_on(client, "--cash 500.00 --cushion 500.00 --weeks 2")
+  expect run.exit_code == 0
+  expect run.stdout == """
+    Plan for 2 weeks from 2027-01-08
+      Lowest cash                  500.00 on 2027-01-08
+      Cushion                      500.00
+      Payrolls listed              none
+      Doubtful receipts            4, for 2,400.00
+      Cost of deferrals and stops  0.00
 
-      2027-01-08: pay 0.00, and end the day with 500.00
-        Defer        Invoice    Amount  Lost discount  Late fee  Interest  Price  Days late
-        Oven Repair  1094     1,500.00              -         -         -      -         17
+    2027-01-08: pay 0.00, and end the day with 500.00
+      Defer        Invoice    Amount  Lost discount  Late fee  Interest  Price  Days late
+      Oven Repair  1094     1,500.00              -         -         -      -         17
 
-      2027-01-15: pay 1,500.00, and end the day with 1,500.00
-        Counts on Shop takings: 400.00, expected 2027-01-11
-        Counts on Hotel: 600.00, expected 2027-01-13
-        Pay          Invoice    Amount  Discount  Still owed  Why
-        Oven Repair  1094     1,500.00         -           -  is due
+    2027-01-15: pay 1,500.00, and end the day with 1,500.00
+      Counts on Shop takings: 400.00, expected 2027-01-11
+      Counts on Hotel: 600.00, expected 2027-01-13
+      Pay          Invoice    Amount  Discount  Still owed  Why
+      Oven Repair  1094     1,500.00         -           -  is due
 
-      Every bill, as of 2027-01-22
-        Supplier     Invoice    Billed      Paid  Discount  Deferred  Price
-        Oven Repair  1094     1,500.00  1,500.00         -         -      -
-        Total                 1,500.00  1,500.00         -         -      -
+    Every bill, as of 2027-01-22
+      Supplier     Invoice    Billed      Paid  Discount  Deferred  Price
+      Oven Repair  1094     1,500.00  1,500.00         -         -      -
+      Total                 1,500.00  1,500.00         -         -      -
 
-      """
-  })
+    """
 }
 
 test "a receipt whose latest is before its date is refused" with scenarios {
-  with_example(() => {
-    run = run_on_rows(
-      "--cash 6000.00 --cushion 500.00 --weeks 2",
-      ["Oven Repair,30,0.00,0,0.00,0.00,,,0.00,no,no"],
-      ["Oven Repair,1094,2026-11-29,2026-12-29,1500.00,no"],
-      ["name,date,amount,latest", "Hotel,2027-01-12,4000.00,2027-01-11"],
-      ["Wages,2027-01-15,5000.00,yes"],
-    )
+  client = Sheets {
+    headings: Headings { receipts: "name,date,amount,latest" },
+    suppliers: ["Oven Repair,30,0.00,0,0.00,0.00,,,0.00,no,no"],
+    bills: ["Oven Repair,1094,2026-11-29,2026-12-29,1500.00,no,"],
+    receipts: ["Hotel,2027-01-12,4000.00,2027-01-11"],
+    obligations: ["Wages,2027-01-15,5000.00,yes"],
+  }
 
-    expect run == refusal("receipts.csv: this receipt's latest is before its date, on line 2")
-  })
-}
-
-// Runs the command on these rows, with bills that may be promised and no obligations.
-fn run_on_promises(
-  options: Str,
-  supplier_rows: [Text],
-  bill_rows: [Text],
-  receipt_rows: [Text] = [],
-) -> CommandResult {
-  write_sheet("suppliers", suppliers, supplier_rows)
-  write_sheet("bills", promise_heading, bill_rows)
-  write_sheet("receipts", "name,date,amount,latest,at_least", receipt_rows)
-  write_sheet("obligations", obligations, [])
-  run_command("in --start 2027-01-08 {options}")
+  run = run_on(client, "--cash 6000.00 --cushion 500.00 --weeks 2")
+  expect run == refusal("receipts.csv: this receipt's latest is before its date, on line 2")
 }
 
 test "a promised bill is paid on the last payment day in time, though it isn't due" with scenarios {
-  with_example(() => {
-    run = run_on_promises(
-      "--cash 4000.00 --cushion 500.00 --weeks 3",
-      ["Oven Repair,30,0.00,0,0.00,0.00,,,0.00,no,no", "Printer,30,0.00,0,0.00,0.00,,,0.00,no,no"],
-      [
-        "Oven Repair,1094,2027-01-06,2027-02-05,1600.00,no,2027-01-20",
-        "Printer,P-7,2026-12-25,2027-01-24,300.00,no,",
-      ],
-    )
+  client = Sheets {
+    suppliers: [
+      "Oven Repair,30,0.00,0,0.00,0.00,,,0.00,no,no",
+      "Printer,30,0.00,0,0.00,0.00,,,0.00,no,no",
+    ],
+    bills: [
+      "Oven Repair,1094,2027-01-06,2027-02-05,1600.00,no,2027-01-20",
+      "Printer,P-7,2026-12-25,2027-01-24,300.00,no,",
+    ],
+  }
 
-    expect run.exit_code == 0
-    expect run.stdout == """
-      Plan for 3 weeks from 2027-01-08
-        Lowest cash                  2,100.00 on 2027-01-22
-        Cushion                      500.00
-        Payrolls listed              none
-        Cost of deferrals and stops  0.00
+  run = run_on(client, "--cash 4000.00 --cushion 500.00 --weeks 3")
+  expect run.exit_code == 0
+  expect run.stdout == """
+    Plan for 3 weeks from 2027-01-08
+      Lowest cash                  2,100.00 on 2027-01-22
+      Cushion                      500.00
+      Payrolls listed              none
+      Cost of deferrals and stops  0.00
 
-      2027-01-08: pay 0.00, and end the day with 4,000.00
+    2027-01-08: pay 0.00, and end the day with 4,000.00
 
-      2027-01-15: pay 1,600.00, and end the day with 2,400.00
-        Pay          Invoice    Amount  Discount  Still owed  Why
-        Oven Repair  1094     1,600.00         -           -  was promised
+    2027-01-15: pay 1,600.00, and end the day with 2,400.00
+      Pay          Invoice    Amount  Discount  Still owed  Why
+      Oven Repair  1094     1,600.00         -           -  was promised
 
-      2027-01-22: pay 300.00, and end the day with 2,100.00
-        Pay      Invoice  Amount  Discount  Still owed  Why
-        Printer  P-7      300.00         -           -  is due
+    2027-01-22: pay 300.00, and end the day with 2,100.00
+      Pay      Invoice  Amount  Discount  Still owed  Why
+      Printer  P-7      300.00         -           -  is due
 
-      Every bill, as of 2027-01-29
-        Supplier     Invoice    Billed      Paid  Discount  Deferred  Price
-        Oven Repair  1094     1,600.00  1,600.00         -         -      -
-        Printer      P-7        300.00    300.00         -         -      -
-        Total                 1,900.00  1,900.00         -         -      -
+    Every bill, as of 2027-01-29
+      Supplier     Invoice    Billed      Paid  Discount  Deferred  Price
+      Oven Repair  1094     1,600.00  1,600.00         -         -      -
+      Printer      P-7        300.00    300.00         -         -      -
+      Total                 1,900.00  1,900.00         -         -      -
 
-      """
-  })
+    """
 }
 
 test "a promise comes ahead of a discount and a late fee" with scenarios {
-  with_example(() => {
-    run = run_on_promises(
-      "--cash 2100.00 --cushion 500.00 --weeks 2",
-      [
-        "Oven Repair,30,0.00,0,0.00,0.00,,,0.00,no,no",
-        "Mill,30,2.00,10,0.00,0.00,,,0.00,no,no",
-        "Power,30,0.00,0,60.00,0.00,,,0.00,no,no",
-      ],
-      [
-        "Oven Repair,1094,2026-11-29,2026-12-29,1600.00,no,2027-01-08",
-        "Mill,M-1,2027-01-03,2027-02-02,1000.00,no,",
-        "Power,DEC,2026-12-12,2027-01-11,600.00,no,",
-      ],
-      ["Sales,2027-01-12,700.00,,"],
-    )
+  client = Sheets {
+    suppliers: [
+      "Oven Repair,30,0.00,0,0.00,0.00,,,0.00,no,no",
+      "Mill,30,2.00,10,0.00,0.00,,,0.00,no,no",
+      "Power,30,0.00,0,60.00,0.00,,,0.00,no,no",
+    ],
+    bills: [
+      "Oven Repair,1094,2026-11-29,2026-12-29,1600.00,no,2027-01-08",
+      "Mill,M-1,2027-01-03,2027-02-02,1000.00,no,",
+      "Power,DEC,2026-12-12,2027-01-11,600.00,no,",
+    ],
+    receipts: ["Sales,2027-01-12,700.00,,"],
+  }
 
-    expect run.exit_code == 0
-    expect run.stdout == """
-      Plan for 2 weeks from 2027-01-08
-        Lowest cash                  500.00 on 2027-01-08
-        Cushion                      500.00
-        Payrolls listed              none
-        Cost of deferrals and stops  80.00
+  run = run_on(client, "--cash 2100.00 --cushion 500.00 --weeks 2")
+  expect run.exit_code == 0
+  expect run.stdout == """
+    Plan for 2 weeks from 2027-01-08
+      Lowest cash                  500.00 on 2027-01-08
+      Cushion                      500.00
+      Payrolls listed              none
+      Cost of deferrals and stops  80.00
 
-      2027-01-08: pay 1,600.00, and end the day with 500.00
-        Pay          Invoice    Amount  Discount  Still owed  Why
-        Oven Repair  1094     1,600.00         -           -  was promised
-        Defer  Invoice    Amount  Lost discount  Late fee  Interest  Price  Days late
-        Mill   M-1      1,000.00          20.00         -         -  20.00          -
-        Power  DEC        600.00              -     60.00         -  60.00          4
+    2027-01-08: pay 1,600.00, and end the day with 500.00
+      Pay          Invoice    Amount  Discount  Still owed  Why
+      Oven Repair  1094     1,600.00         -           -  was promised
+      Defer  Invoice    Amount  Lost discount  Late fee  Interest  Price  Days late
+      Mill   M-1      1,000.00          20.00         -         -  20.00          -
+      Power  DEC        600.00              -     60.00         -  60.00          4
 
-      2027-01-15: pay 600.00, and end the day with 600.00
-        Pay    Invoice  Amount  Discount  Still owed  Why
-        Power  DEC      600.00         -           -  is due
+    2027-01-15: pay 600.00, and end the day with 600.00
+      Pay    Invoice  Amount  Discount  Still owed  Why
+      Power  DEC      600.00         -           -  is due
 
-      Every bill, as of 2027-01-22
-        Supplier     Invoice    Billed      Paid  Discount  Deferred  Price
-        Oven Repair  1094     1,600.00  1,600.00         -         -      -
-        Mill         M-1      1,000.00         -         -  1,000.00  20.00
-        Power        DEC        600.00    600.00         -         -  60.00
-        Total                 3,200.00  2,200.00         -  1,000.00  80.00
+    Every bill, as of 2027-01-22
+      Supplier     Invoice    Billed      Paid  Discount  Deferred  Price
+      Oven Repair  1094     1,600.00  1,600.00         -         -      -
+      Mill         M-1      1,000.00         -         -  1,000.00  20.00
+      Power        DEC        600.00    600.00         -         -  60.00
+      Total                 3,200.00  2,200.00         -  1,000.00  80.00
 
-      """
-  })
+    """
 }
 
 test "a promise comes ahead of the waiting limit" with scenarios {
-  with_example(() => {
-    run = run_on_promises(
-      "--cash 1600.00 --cushion 500.00 --weeks 2",
-      ["Printer,30,0.00,0,0.00,0.00,,,0.00,no,no", "Oven Repair,30,0.00,0,0.00,0.00,,,0.00,no,no"],
-      [
-        "Printer,P-7,2026-10-12,2026-11-11,900.00,no,",
-        "Oven Repair,1094,2026-12-29,2027-01-28,1000.00,no,2027-01-14",
-      ],
-      ["Sales,2027-01-13,900.00,,"],
-    )
+  client = Sheets {
+    suppliers: [
+      "Printer,30,0.00,0,0.00,0.00,,,0.00,no,no",
+      "Oven Repair,30,0.00,0,0.00,0.00,,,0.00,no,no",
+    ],
+    bills: [
+      "Printer,P-7,2026-10-12,2026-11-11,900.00,no,",
+      "Oven Repair,1094,2026-12-29,2027-01-28,1000.00,no,2027-01-14",
+    ],
+    receipts: ["Sales,2027-01-13,900.00,,"],
+  }
 
-    expect run.exit_code == 0
-    expect run.stdout == """
-      Plan for 2 weeks from 2027-01-08
-        Lowest cash                  600.00 on 2027-01-08
-        Cushion                      500.00
-        Payrolls listed              none
-        Cost of deferrals and stops  0.00
+  run = run_on(client, "--cash 1600.00 --cushion 500.00 --weeks 2")
+  expect run.exit_code == 0
+  expect run.stdout == """
+    Plan for 2 weeks from 2027-01-08
+      Lowest cash                  600.00 on 2027-01-08
+      Cushion                      500.00
+      Payrolls listed              none
+      Cost of deferrals and stops  0.00
 
-      Warnings
-        Printer P-7 waits beyond the limit, from the week of 2027-01-08.
+    Warnings
+      Printer P-7 waits beyond the limit, from the week of 2027-01-08.
 
-      2027-01-08: pay 1,000.00, and end the day with 600.00
-        Pay          Invoice    Amount  Discount  Still owed  Why
-        Oven Repair  1094     1,000.00         -           -  was promised
-        Defer    Invoice  Amount  Lost discount  Late fee  Interest  Price  Days late
-        Printer  P-7      900.00              -         -         -      -         65  over the limit
+    2027-01-08: pay 1,000.00, and end the day with 600.00
+      Pay          Invoice    Amount  Discount  Still owed  Why
+      Oven Repair  1094     1,000.00         -           -  was promised
+      Defer    Invoice  Amount  Lost discount  Late fee  Interest  Price  Days late
+      Printer  P-7      900.00              -         -         -      -         65  over the limit
 
-      2027-01-15: pay 900.00, and end the day with 600.00
-        Pay      Invoice  Amount  Discount  Still owed  Why
-        Printer  P-7      900.00         -           -  can't wait any longer
+    2027-01-15: pay 900.00, and end the day with 600.00
+      Pay      Invoice  Amount  Discount  Still owed  Why
+      Printer  P-7      900.00         -           -  can't wait any longer
 
-      Every bill, as of 2027-01-22
-        Supplier     Invoice    Billed      Paid  Discount  Deferred  Price
-        Printer      P-7        900.00    900.00         -         -      -
-        Oven Repair  1094     1,000.00  1,000.00         -         -      -
-        Total                 1,900.00  1,900.00         -         -      -
+    Every bill, as of 2027-01-22
+      Supplier     Invoice    Billed      Paid  Discount  Deferred  Price
+      Printer      P-7        900.00    900.00         -         -      -
+      Oven Repair  1094     1,000.00  1,000.00         -         -      -
+      Total                 1,900.00  1,900.00         -         -      -
 
-      """
-  })
+    """
 }
 
 test "a promised bill is paid sooner for the usual reasons, and takes the discount that it earns"
     with scenarios {
-  with_example(() => {
-    run = run_on_promises(
-      "--cash 9000.00 --cushion 500.00 --weeks 3 --csv payments",
-      [
-        "Mill,30,2.00,10,0.00,0.00,,,0.00,no,no",
-        "Dairy,30,0.00,0,0.00,0.00,,10,1200.00,yes,no",
-        "Oven Repair,30,0.00,0,0.00,0.00,,,0.00,no,no",
-      ],
-      [
-        "Mill,M-1,2027-01-03,2027-02-02,1000.00,no,2027-01-28",
-        "Mill,M-2,2027-01-07,2027-02-06,500.00,no,2027-01-15",
-        "Dairy,7781,2026-12-18,2027-01-01,940.50,no,2027-01-11",
-        "Oven Repair,1094,2026-10-12,2026-11-11,1600.00,no,2027-01-11",
-        "Oven Repair,1101,2026-12-11,2027-01-10,200.00,no,2027-01-23",
-      ],
-    )
+  client = Sheets {
+    suppliers: [
+      "Mill,30,2.00,10,0.00,0.00,,,0.00,no,no",
+      "Dairy,30,0.00,0,0.00,0.00,,10,1200.00,yes,no",
+      "Oven Repair,30,0.00,0,0.00,0.00,,,0.00,no,no",
+    ],
+    bills: [
+      "Mill,M-1,2027-01-03,2027-02-02,1000.00,no,2027-01-28",
+      "Mill,M-2,2027-01-07,2027-02-06,500.00,no,2027-01-15",
+      "Dairy,7781,2026-12-18,2027-01-01,940.50,no,2027-01-11",
+      "Oven Repair,1094,2026-10-12,2026-11-11,1600.00,no,2027-01-11",
+      "Oven Repair,1101,2026-12-11,2027-01-10,200.00,no,2027-01-23",
+    ],
+  }
 
-    expect run.exit_code == 0
-    expect run.stdout == """
-      date,supplier,invoice,amount,discount,still_owed,reason,uses_cushion,counts_on_receipts
-      2027-01-08,Mill,M-1,980.00,20.00,0.00,discount,false,false
-      2027-01-08,Dairy,7781,940.50,0.00,0.00,deliveries,false,false
-      2027-01-08,Oven Repair,1094,1600.00,0.00,0.00,promised,false,false
-      2027-01-08,Oven Repair,1101,200.00,0.00,0.00,due,false,false
-      2027-01-15,Mill,M-2,490.00,10.00,0.00,promised,false,false
+  run = run_on(client, "--cash 9000.00 --cushion 500.00 --weeks 3 --csv payments")
+  expect run.exit_code == 0
+  expect run.stdout == """
+    date,supplier,invoice,amount,discount,still_owed,reason,uses_cushion,counts_on_receipts
+    2027-01-08,Mill,M-1,980.00,20.00,0.00,discount,false,false
+    2027-01-08,Dairy,7781,940.50,0.00,0.00,deliveries,false,false
+    2027-01-08,Oven Repair,1094,1600.00,0.00,0.00,promised,false,false
+    2027-01-08,Oven Repair,1101,200.00,0.00,0.00,due,false,false
+    2027-01-15,Mill,M-2,490.00,10.00,0.00,promised,false,false
 
-      """
-  })
+    """
 }
 
 test "a promise with no payment day in time is reported, and paid on the first one" with scenarios {
-  with_example(() => {
-    run = run_on_promises(
-      "--cash 4000.00 --cushion 500.00 --weeks 2",
-      ["Printer,30,0.00,0,0.00,0.00,,,0.00,no,no", "Oven Repair,30,0.00,0,0.00,0.00,,,0.00,no,no"],
-      [
-        "Printer,P-9,2027-01-10,2027-02-09,300.00,no,2027-01-13",
-        "Oven Repair,1094,2026-12-29,2027-01-28,1600.00,no,2027-01-07",
-      ],
-    )
+  client = Sheets {
+    suppliers: [
+      "Printer,30,0.00,0,0.00,0.00,,,0.00,no,no",
+      "Oven Repair,30,0.00,0,0.00,0.00,,,0.00,no,no",
+    ],
+    bills: [
+      "Printer,P-9,2027-01-10,2027-02-09,300.00,no,2027-01-13",
+      "Oven Repair,1094,2026-12-29,2027-01-28,1600.00,no,2027-01-07",
+    ],
+  }
 
-    expect run.exit_code == 0
-    expect run.stdout == """
-      Plan for 2 weeks from 2027-01-08
-        Lowest cash                  2,100.00 on 2027-01-15
-        Cushion                      500.00
-        Payrolls listed              none
-        Cost of deferrals and stops  0.00
+  run = run_on(client, "--cash 4000.00 --cushion 500.00 --weeks 2")
+  expect run.exit_code == 0
+  expect run.stdout == """
+    Plan for 2 weeks from 2027-01-08
+      Lowest cash                  2,100.00 on 2027-01-15
+      Cushion                      500.00
+      Payrolls listed              none
+      Cost of deferrals and stops  0.00
 
-      Warnings
-        Printer P-9 was promised by 2027-01-13, and isn't paid by then.
-        Oven Repair 1094 was promised by 2027-01-07, and isn't paid by then.
+    Warnings
+      Printer P-9 was promised by 2027-01-13, and isn't paid by then.
+      Oven Repair 1094 was promised by 2027-01-07, and isn't paid by then.
 
-      2027-01-08: pay 1,600.00, and end the day with 2,400.00
-        Pay          Invoice    Amount  Discount  Still owed  Why
-        Oven Repair  1094     1,600.00         -           -  was promised
+    2027-01-08: pay 1,600.00, and end the day with 2,400.00
+      Pay          Invoice    Amount  Discount  Still owed  Why
+      Oven Repair  1094     1,600.00         -           -  was promised
 
-      2027-01-15: pay 300.00, and end the day with 2,100.00
-        Pay      Invoice  Amount  Discount  Still owed  Why
-        Printer  P-9      300.00         -           -  was promised
+    2027-01-15: pay 300.00, and end the day with 2,100.00
+      Pay      Invoice  Amount  Discount  Still owed  Why
+      Printer  P-9      300.00         -           -  was promised
 
-      Every bill, as of 2027-01-22
-        Supplier     Invoice    Billed      Paid  Discount  Deferred  Price
-        Printer      P-9        300.00    300.00         -         -      -
-        Oven Repair  1094     1,600.00  1,600.00         -         -      -
-        Total                 1,900.00  1,900.00         -         -      -
+    Every bill, as of 2027-01-22
+      Supplier     Invoice    Billed      Paid  Discount  Deferred  Price
+      Printer      P-9        300.00    300.00         -         -      -
+      Oven Repair  1094     1,600.00  1,600.00         -         -      -
+      Total                 1,900.00  1,900.00         -         -      -
 
-      """
-  })
+    """
 }
 
 test "a promise for the first payment day after the plan changes nothing" with scenarios {
-  with_example(() => {
-    run = run_on_promises(
-      "--cash 4000.00 --cushion 500.00 --weeks 2",
-      ["Oven Repair,30,0.00,0,0.00,0.00,,,0.00,no,no"],
-      [
-        "Oven Repair,1094,2027-01-06,2027-02-05,1600.00,no,2027-01-21",
-        "Oven Repair,1101,2027-01-06,2027-02-05,200.00,no,2027-01-22",
-      ],
-    )
+  client = Sheets {
+    suppliers: ["Oven Repair,30,0.00,0,0.00,0.00,,,0.00,no,no"],
+    bills: [
+      "Oven Repair,1094,2027-01-06,2027-02-05,1600.00,no,2027-01-21",
+      "Oven Repair,1101,2027-01-06,2027-02-05,200.00,no,2027-01-22",
+    ],
+  }
 
-    expect run.exit_code == 0
-    expect run.stdout == """
-      Plan for 2 weeks from 2027-01-08
-        Lowest cash                  2,400.00 on 2027-01-15
-        Cushion                      500.00
-        Payrolls listed              none
-        Cost of deferrals and stops  0.00
+  run = run_on(client, "--cash 4000.00 --cushion 500.00 --weeks 2")
+  expect run.exit_code == 0
+  expect run.stdout == """
+    Plan for 2 weeks from 2027-01-08
+      Lowest cash                  2,400.00 on 2027-01-15
+      Cushion                      500.00
+      Payrolls listed              none
+      Cost of deferrals and stops  0.00
 
-      2027-01-08: pay 0.00, and end the day with 4,000.00
+    2027-01-08: pay 0.00, and end the day with 4,000.00
 
-      2027-01-15: pay 1,600.00, and end the day with 2,400.00
-        Pay          Invoice    Amount  Discount  Still owed  Why
-        Oven Repair  1094     1,600.00         -           -  was promised
+    2027-01-15: pay 1,600.00, and end the day with 2,400.00
+      Pay          Invoice    Amount  Discount  Still owed  Why
+      Oven Repair  1094     1,600.00         -           -  was promised
 
-      Every bill, as of 2027-01-22
-        Supplier     Invoice    Billed      Paid  Discount  Deferred  Price
-        Oven Repair  1094     1,600.00  1,600.00         -         -      -
-        Oven Repair  1101       200.00         -         -    200.00      -
-        Total                 1,800.00  1,600.00         -    200.00      -
+    Every bill, as of 2027-01-22
+      Supplier     Invoice    Billed      Paid  Discount  Deferred  Price
+      Oven Repair  1094     1,600.00  1,600.00         -         -      -
+      Oven Repair  1101       200.00         -         -    200.00      -
+      Total                 1,800.00  1,600.00         -    200.00      -
 
-      """
-  })
+    """
 }
 
 test "cash is kept back for a later promise, though interest runs on another bill" with scenarios {
-  with_example(() => {
-    run = run_on_promises(
-      "--cash 2500.00 --cushion 500.00 --weeks 2",
-      ["Power,30,0.00,0,0.00,1.50,,,0.00,no,yes", "Oven Repair,30,0.00,0,0.00,0.00,,,0.00,no,no"],
-      [
-        "Power,DEC,2026-11-29,2026-12-29,2000.00,no,",
-        "Oven Repair,1094,2026-12-29,2027-01-28,1600.00,no,2027-01-17",
-      ],
-    )
+  client = Sheets {
+    suppliers: [
+      "Power,30,0.00,0,0.00,1.50,,,0.00,no,yes",
+      "Oven Repair,30,0.00,0,0.00,0.00,,,0.00,no,no",
+    ],
+    bills: [
+      "Power,DEC,2026-11-29,2026-12-29,2000.00,no,",
+      "Oven Repair,1094,2026-12-29,2027-01-28,1600.00,no,2027-01-17",
+    ],
+  }
 
-    expect run.exit_code == 0
-    expect run.stdout == """
-      Plan for 2 weeks from 2027-01-08
-        Lowest cash                  500.00 on 2027-01-15
-        Cushion                      500.00
-        Payrolls listed              none
-        Cost of deferrals and stops  11.20
+  run = run_on(client, "--cash 2500.00 --cushion 500.00 --weeks 2")
+  expect run.exit_code == 0
+  expect run.stdout == """
+    Plan for 2 weeks from 2027-01-08
+      Lowest cash                  500.00 on 2027-01-15
+      Cushion                      500.00
+      Payrolls listed              none
+      Cost of deferrals and stops  11.20
 
-      2027-01-08: pay 400.00, and end the day with 2,100.00
-        Pay    Invoice  Amount  Discount  Still owed  Why
-        Power  DEC      400.00         -    1,600.00  avoids late charges
-        Defer  Invoice    Amount  Lost discount  Late fee  Interest  Price  Days late
-        Power  DEC      1,600.00              -         -      5.60   5.60         17
+    2027-01-08: pay 400.00, and end the day with 2,100.00
+      Pay    Invoice  Amount  Discount  Still owed  Why
+      Power  DEC      400.00         -    1,600.00  avoids late charges
+      Defer  Invoice    Amount  Lost discount  Late fee  Interest  Price  Days late
+      Power  DEC      1,600.00              -         -      5.60   5.60         17
 
-      2027-01-15: pay 1,600.00, and end the day with 500.00
-        Pay          Invoice    Amount  Discount  Still owed  Why
-        Oven Repair  1094     1,600.00         -           -  was promised
-        Defer  Invoice    Amount  Lost discount  Late fee  Interest  Price  Days late
-        Power  DEC      1,600.00              -         -      5.60   5.60         24
+    2027-01-15: pay 1,600.00, and end the day with 500.00
+      Pay          Invoice    Amount  Discount  Still owed  Why
+      Oven Repair  1094     1,600.00         -           -  was promised
+      Defer  Invoice    Amount  Lost discount  Late fee  Interest  Price  Days late
+      Power  DEC      1,600.00              -         -      5.60   5.60         24
 
-      Every bill, as of 2027-01-22
-        Supplier     Invoice    Billed      Paid  Discount  Deferred  Price
-        Power        DEC      2,000.00    400.00         -  1,600.00  11.20
-        Oven Repair  1094     1,600.00  1,600.00         -         -      -
-        Total                 3,600.00  2,000.00         -  1,600.00  11.20
+    Every bill, as of 2027-01-22
+      Supplier     Invoice    Billed      Paid  Discount  Deferred  Price
+      Power        DEC      2,000.00    400.00         -  1,600.00  11.20
+      Oven Repair  1094     1,600.00  1,600.00         -         -      -
+      Total                 3,600.00  2,000.00         -  1,600.00  11.20
 
-      """
-  })
+    """
 }
 
 test "a promise for before the bill's issue is refused" with scenarios {
-  with_example(() => {
-    run = run_on_promises(
-      "--cash 4000.00 --cushion 500.00 --weeks 2",
-      ["Oven Repair,30,0.00,0,0.00,0.00,,,0.00,no,no"],
-      [
-        "Oven Repair,1094,2027-01-06,2027-02-05,1600.00,no,2027-01-06",
-        "Oven Repair,1101,2027-01-06,2027-02-05,200.00,no,2027-01-05",
-      ],
-    )
+  client = Sheets {
+    suppliers: ["Oven Repair,30,0.00,0,0.00,0.00,,,0.00,no,no"],
+    bills: [
+      "Oven Repair,1094,2027-01-06,2027-02-05,1600.00,no,2027-01-06",
+      "Oven Repair,1101,2027-01-06,2027-02-05,200.00,no,2027-01-05",
+    ],
+  }
 
-    expect run == refusal("bills.csv: this bill is promised for before it was issued, on line 3")
-  })
+  run = run_on(client, "--cash 4000.00 --cushion 500.00 --weeks 2")
+  expect run == refusal("bills.csv: this bill is promised for before it was issued, on line 3")
 }
 
 // What `--csv payments` gives for a plan with these rows.
@@ -924,52 +820,41 @@ fn listing(rows: [Text], warnings: Str = "") -> CommandResult {
   CommandResult { stdout: "{heading}\n{rows.join("\n")}\n", stderr: warnings }
 }
 
-// Rows that differ only in a number from 1 up, which goes between these two parts.
-fn numbered(before: Str, count: Size, after: Str) -> List<Text> {
-  List.filled_by(count, at => "{before}{at + 1}{after}")
-}
-
 test "small bills bring an essential supplier within its limit, where a large one is too much"
     with scenarios {
   cash = each("--cash 4500 --cushion 1000", "--cash 10000 --cushion 6000")
-  with_example(() => {
-    run = run_on_promises(
-      "{cash} --weeks 8 --csv payments",
-      ["Mill,90,0.00,0,0.00,0.00,50000.00,,1000.00,yes,no"],
-      numbered("Mill,L", 10, ",2027-01-04,2027-04-04,5000.00,no,")
-        + numbered("Mill,S", 10, ",2027-01-05,2027-04-05,100.00,no,"),
-    )
+  client = Sheets {
+    suppliers: ["Mill,90,0.00,0,0.00,0.00,50000.00,,1000.00,yes,no"],
+    bills: numbered("Mill,L", 10, ",2027-01-04,2027-04-04,5000.00,no,")
+      + numbered("Mill,S", 10, ",2027-01-05,2027-04-05,100.00,no,"),
+  }
 
-    expect run
-      == listing(numbered("2027-01-08,Mill,S", 10, ",100.00,0.00,0.00,deliveries,false,false"))
-  })
+  run = run_on(client, "{cash} --weeks 8 --csv payments")
+  expect run
+    == listing(numbered("2027-01-08,Mill,S", 10, ",100.00,0.00,0.00,deliveries,false,false"))
 }
 
 test "a heading that's nearly at_least is refused, so that payroll's money isn't spent"
     with scenarios {
-  with_example(() => {
-    run = run_on_rows(
-      "--cash 1000.00 --cushion 100.00 --weeks 3 --csv payments",
-      ["Oven,30,0.00,0,0.00,0.00,,,0.00,no,no"],
-      ["Oven,1094,2026-12-01,2026-12-31,900.00,no"],
-      ["name,date,amount,latest,At least", "Sales,2027-01-12,1000.00,,0.00"],
-      ["Wages,2027-01-15,1000.00,yes"],
-    )
+  client = Sheets {
+    headings: Headings { receipts: "name,date,amount,latest,At least" },
+    suppliers: ["Oven,30,0.00,0,0.00,0.00,,,0.00,no,no"],
+    bills: ["Oven,1094,2026-12-01,2026-12-31,900.00,no,"],
+    receipts: ["Sales,2027-01-12,1000.00,,0.00"],
+    obligations: ["Wages,2027-01-15,1000.00,yes"],
+  }
 
-    expect run == near_miss("receipts", "At least", "at_least")
-  })
+  run = run_on(client, "--cash 1000.00 --cushion 100.00 --weeks 3 --csv payments")
+  expect run == near_miss("receipts", "At least", "at_least")
 }
 
 test "a heading that's nearly promised is refused, so that no promise is dropped" with scenarios {
-  with_example(() => {
-    write_sheet("suppliers", suppliers, ["Oven,30,0.00,0,0.00,0.00,,,0.00,no,no"])
-    write_sheet("bills", "supplier,invoice,issued,due,amount,disputed,Promise date", [
-      "Oven,1094,2027-01-04,2027-02-03,900.00,no,2027-01-11",
-    ])
-
-    expect run_command("in --start 2027-01-08 --cash 1000 --cushion 100 --weeks 3 --csv payments")
-      == near_miss("bills", "Promise date", "promised")
-  })
+  var client = example()
+  client.headings.bills = "supplier,invoice,issued,due,amount,disputed,Promise date"
+  client.suppliers = ["Oven,30,0.00,0,0.00,0.00,,,0.00,no,no"]
+  client.bills = ["Oven,1094,2027-01-04,2027-02-03,900.00,no,2027-01-11"]
+  expect run_on(client, "--cash 1000 --cushion 100 --weeks 3 --csv payments")
+    == near_miss("bills", "Promise date", "promised")
 }
 
 fn near_miss(sheet: Str, heading: Str, column: Str) -> CommandResult {
@@ -990,54 +875,59 @@ fn disguised(word: Str, edit rng: random.Rng) -> Text {
   heading + (rng.choice(ends) else "")
 }
 
+// The example, with just this heading in place of its bills or its receipts.
+fn with_empty(sheet: Str, heading: Str) -> Sheets {
+  client = example()
+  if sheet == "bills" {
+    Sheets { ..client, headings: Headings { ..client.headings, bills: heading }, bills: [] }
+  } else {
+    Sheets { ..client, headings: Headings { ..client.headings, receipts: heading }, receipts: [] }
+  }
+}
+
 test "a heading with an optional column's letters gets no plan, unless that column is there" (
   seed: u64,
 ) with scenarios {
   (sheet, required, word, column) = each(
-    ("bills", bills.lines()[0], "promise", "promised"),
+    ("bills", example().headings.bills, "promise", "promised"),
     ("receipts", "name,date,amount,at_least", "latest", "latest"),
     ("receipts", "name,date,amount,latest", "atleast", "at_least"),
   )
 
   var rng = random.new(seed)
   heading = if each(true, false) { disguised(word, edit rng) } else { " {column.upper_ascii()} " }
-  with_example(() => {
-    write_sheet(sheet, "{required},{heading}", [])
-    run = run_command("in {policy} --cash 100000")
-    if heading.trim().lower_ascii() == column {
-      expect run.exit_code == 0
-    } else {
-      expect run == near_miss(sheet, heading, column)
-      write_sheet(sheet, "{heading},{required}, {column.upper_ascii()}", [])
-      expect run_command("in {policy} --cash 100000").exit_code == 0
-    }
-  })
+  options = "{example_policy} --cash 100000"
+  run = run_on(with_empty(sheet, "{required},{heading}"), options)
+  if heading.trim().lower_ascii() == column {
+    expect run.exit_code == 0
+  } else {
+    expect run == near_miss(sheet, heading, column)
+    with_column = with_empty(sheet, "{heading},{required}, {column.upper_ascii()}")
+    expect run_on(with_column, options).exit_code == 0
+  }
 }
 
 test "one essential supplier is stopped to keep two, if that costs less" with scenarios {
-  with_example(() => {
-    run = run_on_promises(
-      "--cash 7500 --cushion 1000 --weeks 8 --csv payments",
-      [
-        "Mill,30,0.00,0,0.00,0.00,,0,1000.00,yes,no",
-        "Dairy,30,0.00,0,0.00,0.00,,0,900.00,yes,no",
-        "Eggs,30,0.00,0,0.00,0.00,,0,900.00,yes,no",
-      ],
-      numbered("Mill,M", 6, ",2026-12-01,2026-12-31,1000.00,no,") + [
-        "Dairy,D1,2026-12-01,2026-12-31,3000.00,no,", "Eggs,E1,2026-12-01,2026-12-31,3000.00,no,",
-      ],
-    )
+  client = Sheets {
+    suppliers: [
+      "Mill,30,0.00,0,0.00,0.00,,0,1000.00,yes,no",
+      "Dairy,30,0.00,0,0.00,0.00,,0,900.00,yes,no",
+      "Eggs,30,0.00,0,0.00,0.00,,0,900.00,yes,no",
+    ],
+    bills: numbered("Mill,M", 6, ",2026-12-01,2026-12-31,1000.00,no,")
+      + ["Dairy,D1,2026-12-01,2026-12-31,3000.00,no,", "Eggs,E1,2026-12-01,2026-12-31,3000.00,no,"],
+  }
 
-    expect run == listing(
-      [
-        "2027-01-08,Dairy,D1,3000.00,0.00,0.00,deliveries,false,false",
-        "2027-01-08,Eggs,E1,3000.00,0.00,0.00,deliveries,false,false",
-      ],
-      "warning: Mill is essential, and won't deliver for 8 weeks, first on 2027-01-08.\n"
-        + numbered("warning: Mill M", 6, " waits beyond the limit, from the week of 2027-02-26.\n")
-          .join(""),
-    )
-  })
+  run = run_on(client, "--cash 7500 --cushion 1000 --weeks 8 --csv payments")
+  expect run == listing(
+    [
+      "2027-01-08,Dairy,D1,3000.00,0.00,0.00,deliveries,false,false",
+      "2027-01-08,Eggs,E1,3000.00,0.00,0.00,deliveries,false,false",
+    ],
+    "warning: Mill is essential, and won't deliver for 8 weeks, first on 2027-01-08.\n"
+      + numbered("warning: Mill M", 6, " waits beyond the limit, from the week of 2027-02-26.\n")
+        .join(""),
+  )
 }
 
 test "over 52 weeks, a promise or the waiting limit still comes ahead of essential discounts"
@@ -1048,31 +938,29 @@ test "over 52 weeks, a promise or the waiting limit still comes ahead of essenti
     ("Oven,1094,2026-10-12,2026-11-11,6000.00,no,", "wait_limit"),
   )
 
-  with_example(() => {
-    run = run_on_promises(
-      "--cash 7000 --cushion 1000 --weeks 52 --csv payments",
-      ["Mill,14,3.00,10,0.00,0.00,,0,1000.00,yes,no", "Oven,30,0.00,0,0.00,0.00,,,0.00,no,no"],
-      numbered("Mill,M", 60, ",2027-01-01,2027-01-15,100.00,no,") + [oven],
-      ["Sales,2027-01-15,50000.00,,"],
-    )
+  client = Sheets {
+    suppliers: [
+      "Mill,14,3.00,10,0.00,0.00,,0,1000.00,yes,no", "Oven,30,0.00,0,0.00,0.00,,,0.00,no,no",
+    ],
+    bills: numbered("Mill,M", 60, ",2027-01-01,2027-01-15,100.00,no,") + [oven],
+    receipts: ["Sales,2027-01-15,50000.00,,"],
+  }
 
-    expect run == listing(
-      ["2027-01-08,Oven,1094,6000.00,0.00,0.00,{reason},false,false"]
-        + numbered("2027-01-15,Mill,M", 60, ",100.00,0.00,0.00,deliveries,false,false")
-    )
-  })
+  run = run_on(client, "--cash 7000 --cushion 1000 --weeks 52 --csv payments")
+  expect run == listing(
+    ["2027-01-08,Oven,1094,6000.00,0.00,0.00,{reason},false,false"]
+      + numbered("2027-01-15,Mill,M", 60, ",100.00,0.00,0.00,deliveries,false,false")
+  )
 }
 
 test "a promised bill is paid in place of many small ones that would meet a credit limit"
     with scenarios {
-  with_example(() => {
-    run = run_on_promises(
-      "--cash 4050 --cushion 1000 --weeks 2 --csv payments",
-      ["Mill,30,0.00,0,0.00,0.00,3050.00,,1000.00,yes,no"],
-      numbered("Mill,M", 30, ",2027-01-01,2027-01-31,100.00,no,")
-        + ["Mill,BIG,2027-01-04,2027-02-03,3050.00,no,2027-01-11"],
-    )
+  client = Sheets {
+    suppliers: ["Mill,30,0.00,0,0.00,0.00,3050.00,,1000.00,yes,no"],
+    bills: numbered("Mill,M", 30, ",2027-01-01,2027-01-31,100.00,no,")
+      + ["Mill,BIG,2027-01-04,2027-02-03,3050.00,no,2027-01-11"],
+  }
 
-    expect run == listing(["2027-01-08,Mill,BIG,3050.00,0.00,0.00,deliveries,false,false"])
-  })
+  run = run_on(client, "--cash 4050 --cushion 1000 --weeks 2 --csv payments")
+  expect run == listing(["2027-01-08,Mill,BIG,3050.00,0.00,0.00,deliveries,false,false"])
 }
