@@ -366,7 +366,7 @@ test "a receipt that may come short is spent only as far as it's sure" with scen
     """
 }
 
-test "an essential payment is from the cushion while a refund may never come" with scenarios {
+test "an essential supplier stops sooner than put payroll at more risk" with scenarios {
   client = Sheets {
     suppliers: ["Mill,30,0.00,0,0.00,0.00,,10,2500.00,yes,no"],
     bills: ["Mill,M-1,2026-12-04,2027-01-03,1000.00,no,"],
@@ -413,7 +413,7 @@ test "an essential payment is from the cushion while a refund may never come" wi
     """
 }
 
-test "an essential supplier stops sooner than put payroll at more risk" with scenarios {
+test "an essential payment is from the cushion while a refund may never come" with scenarios {
   client = Sheets {
     suppliers: [
       "Mill,30,0.00,0,0.00,0.00,,10,2500.00,yes,no", "Windows,30,0.00,0,0.00,0.00,,,0.00,no,no",
