@@ -148,6 +148,49 @@ test "a promise with no payment day in time is reported, and paid on the first o
     """
 }
 
+test "two small promises are kept before a large one, and a disputed one is broken" with scenarios {
+  client = Sheets {
+    suppliers: [
+      "Oven,30,0.00,0,0.00,0.00,,,0.00,no,no",
+      "Printer,30,0.00,0,0.00,0.00,,,0.00,no,no",
+    ],
+    bills: [
+      "Oven,1094,2027-01-04,2027-02-03,500.00,no,2027-01-10",
+      "Printer,P-7,2027-01-04,2027-02-03,250.00,no,2027-01-11",
+      "Printer,P-8,2027-01-04,2027-02-03,250.00,no,2027-01-12",
+      "Printer,P-9,2027-01-04,2027-02-03,10.00,yes,2027-01-13",
+    ],
+  }
+
+  run = run_on(client, "--cash 1000.00 --cushion 500.00 --weeks 1")
+  expect run.exit_code == 0
+  expect run.stdout == """
+    Plan for 1 week from 2027-01-08
+      Lowest cash                  500.00 on 2027-01-08
+      Cushion                      500.00
+      Payrolls listed              none
+      Cost of deferrals and stops  0.00
+
+    Warnings
+      Oven 1094 was promised by 2027-01-10, and isn't paid by then.
+      Printer P-9 was promised by 2027-01-13, and isn't paid by then.
+
+    2027-01-08: pay 500.00, and end the day with 500.00
+      Pay      Invoice  Amount  Discount  Still owed  Why
+      Printer  P-7      250.00         -           -  was promised
+      Printer  P-8      250.00         -           -  was promised
+
+    Every bill, as of 2027-01-15
+      Supplier  Invoice    Billed    Paid  Discount  Deferred  Price
+      Oven      1094       500.00       -         -    500.00      -
+      Printer   P-7        250.00  250.00         -         -      -
+      Printer   P-8        250.00  250.00         -         -      -
+      Printer   P-9         10.00       -         -     10.00      -  disputed
+      Total              1,010.00  500.00         -    510.00      -
+
+    """
+}
+
 test "broken promises are listed as entered, after essential stops and before overlong waits"
     with scenarios {
   client = Sheets {
@@ -297,6 +340,42 @@ test "cash is kept back for a later promise, though interest runs on another bil
       Power        DEC      2,000.00    400.00         -  1,600.00  11.20
       Oven Repair  1094     1,600.00  1,600.00         -         -      -
       Total                 3,600.00  2,000.00         -  1,600.00  11.20
+
+    """
+}
+
+test "the waiting limit comes ahead of a late fee" with scenarios {
+  client = Sheets {
+    suppliers: [
+      "Gas,30,0.00,0,90.00,0.00,,,0.00,no,no",
+      "Printer,30,0.00,0,0.00,0.00,,,0.00,no,no",
+    ],
+    bills: [
+      "Gas,G-1,2026-12-12,2027-01-11,500.00,no,",
+      "Printer,P-7,2026-11-15,2026-12-15,500.00,no,",
+    ],
+  }
+
+  run = run_on(client, "--cash 1000.00 --cushion 500.00 --weeks 1 --wait-limit 30")
+  expect run.exit_code == 0
+  expect run.stdout == """
+    Plan for 1 week from 2027-01-08
+      Lowest cash                  500.00 on 2027-01-08
+      Cushion                      500.00
+      Payrolls listed              none
+      Cost of deferrals and stops  90.00
+
+    2027-01-08: pay 500.00, and end the day with 500.00
+      Pay      Invoice  Amount  Discount  Still owed  Why
+      Printer  P-7      500.00         -           -  can't wait any longer
+      Defer  Invoice  Amount  Lost discount  Late fee  Interest  Price  Days late
+      Gas    G-1      500.00              -     90.00         -  90.00          4
+
+    Every bill, as of 2027-01-15
+      Supplier  Invoice    Billed    Paid  Discount  Deferred  Price
+      Gas       G-1        500.00       -         -    500.00  90.00
+      Printer   P-7        500.00  500.00         -         -      -
+      Total              1,000.00  500.00         -    500.00  90.00
 
     """
 }

@@ -51,3 +51,37 @@ test "one essential supplier is stopped to keep two, if that costs less" with sc
         .join(""),
   )
 }
+
+test "a disputed bill uses up credit, so another is paid down from the cushion" with scenarios {
+  client = Sheets {
+    suppliers: ["Mill,30,0.00,0,0.00,0.00,1000.00,,500.00,yes,yes"],
+    bills: [
+      "Mill,M-1,2026-12-29,2027-01-28,900.00,no,",
+      "Mill,M-2,2026-11-29,2026-12-29,400.01,yes,",
+    ],
+  }
+
+  run = run_on(client, "--cash 700.00 --cushion 500.00 --weeks 1")
+  expect run.exit_code == 0
+  expect run.stdout == """
+    Plan for 1 week from 2027-01-08
+      Lowest cash                  399.99 on 2027-01-08
+      Cushion                      500.00
+      Payrolls listed              none
+      Cost of deferrals and stops  0.00
+
+    Warnings
+      Cash falls below the cushion, to 399.99 on 2027-01-08.
+
+    2027-01-08: pay 300.01, and end the day with 399.99
+      Pay   Invoice  Amount  Discount  Still owed  Why
+      Mill  M-1      300.01         -      599.99  keeps deliveries coming, from the cushion
+
+    Every bill, as of 2027-01-15
+      Supplier  Invoice    Billed    Paid  Discount  Deferred  Price
+      Mill      M-1        900.00  300.01         -    599.99      -
+      Mill      M-2        400.01       -         -    400.01      -  disputed
+      Total              1,300.01  300.01         -  1,000.00      -
+
+    """
+}

@@ -1,8 +1,30 @@
 // What the command accepts, and how it refuses the rest.
 import random
-import server/scenarios { run_command, CommandResult }
+import server/scenarios { CommandResult, run_command }
 import ../main { refusal, run_on, with_sheets }
 import ../sheets { Headings, Sheets, example, example_policy }
+
+test "a spreadsheet's export is planned, with its own order, cases, quotes and line ends"
+    with scenarios {
+  client = Sheets {
+    headings: Headings { bills: "\u{feff}Invoice, Supplier,Memo,Issued,Due,Amount,Disputed\r" },
+    suppliers: ["\"Box & Bag, Ltd\",30,2,10,,,,,,,", "Power,14,,,,,,,,,"],
+    bills: [
+      "BB-1,\"box & bag, ltd\",\"bags, torn\",2027-01-01,,10.99,\r",
+      ",,,,,,\r",
+      "JAN,Power,,2027-01-04,,600,\r",
+    ],
+  }
+
+  run = run_on(client, "--cash 2000.00 --cushion 500.00 --weeks 2 --csv payments")
+  expect run.exit_code == 0
+  expect run.stdout == """
+    date,supplier,invoice,amount,discount,still_owed,reason,uses_cushion,counts_on_receipts
+    2027-01-08,"Box & Bag, Ltd",BB-1,10.78,0.21,0.00,discount,false,false
+    2027-01-15,Power,JAN,600.00,0.00,0.00,due,false,false
+
+    """
+}
 
 test "bad input gets a message and no plan" with scenarios {
   with_sheets(example(), () => {
@@ -18,6 +40,19 @@ test "bad input gets a message and no plan" with scenarios {
   client.bills.push("stone mill,M-311,2026-12-04,,2800.00,")
   expect run_on(client, "{example_policy} --cash 1")
     == refusal("bills.csv: this invoice is listed twice for its supplier, on line 12")
+}
+
+test "an invoice that's repeated in another case is refused" with scenarios {
+  client = Sheets {
+    suppliers: ["Mill,30,0.00,0,0.00,0.00,,,0.00,no,no"],
+    bills: [
+      "Mill,M-1,2026-12-29,2027-01-28,900.00,no,",
+      "Mill,m-1,2027-01-05,2027-02-04,100.00,no,",
+    ],
+  }
+
+  run = run_on(client, "--cash 2000.00 --cushion 500.00 --weeks 1")
+  expect run == refusal("bills.csv: this invoice is listed twice for its supplier, on line 3")
 }
 
 test "a receipt whose latest is before its date is refused" with scenarios {
@@ -63,6 +98,18 @@ test "a heading that's nearly at_least is refused, so that payroll's money isn't
 
   run = run_on(client, "--cash 1000.00 --cushion 100.00 --weeks 3 --csv payments")
   expect run == near_miss("receipts", "At least", "at_least")
+}
+
+test "a heading that's nearly latest is refused" with scenarios {
+  client = Sheets {
+    headings: Headings { receipts: "name,date,amount,Latest date,at_least" },
+    suppliers: ["Mill,30,0.00,0,0.00,0.00,,,0.00,no,no"],
+    bills: ["Mill,M-1,2026-12-29,2027-01-28,900.00,no,"],
+    receipts: ["Sales,2027-01-12,1000.00,2027-01-26,"],
+  }
+
+  run = run_on(client, "--cash 2000.00 --cushion 500.00 --weeks 1")
+  expect run == near_miss("receipts", "Latest date", "latest")
 }
 
 test "a heading that's nearly promised is refused, so that no promise is dropped" with scenarios {
