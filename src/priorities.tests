@@ -2,7 +2,8 @@
 // built around a plan that's plainly right. The planner searches, so the sets of books are fixed.
 import random { Rng }
 import ./books { Amount, Books, Percent, Supplier }
-import ./model { Verdict, is_stopped, judge, shuffled }
+import ./drawn { shuffled }
+import ./model { Verdict, is_stopped, judge }
 import ./planner { choose }
 import ./samples { books_of, owe, receive }
 

@@ -1,5 +1,6 @@
 import random
 import ./books { Supplier }
+import ./drawn
 import ./model
 import ./plan { Plan }
 import ./samples { books_of, day, owe }
@@ -32,8 +33,8 @@ type BillCount = Int where 0 <= it <= 9
 
 test "a plan reports just the promises that the model finds broken" (seed: u64, bills: BillCount) {
   var rng = random.new(seed)
-  drawn = model.random_books(edit rng, bills, step: 1, has_partial: true)
-  books = model.with_promises(drawn, edit rng)
+  unpromised = drawn.random_books(edit rng, bills, step: 1, has_partial: true)
+  books = drawn.with_promises(unpromised, edit rng)
   plan = Plan(books)
   expect plan.broken_promises.map(promise => (promise.bill, promise.date))
     == model.broken_promises(books, plan.ledger.payments)

@@ -1,5 +1,6 @@
 import random
 import ./books { Amount, Money }
+import ./drawn
 import ./model
 import ./plan { Plan }
 import ./samples { books_of, day, hope_for, payroll }
@@ -48,8 +49,8 @@ test "an obligation is at risk only if it's met as expected and overdrawn at the
 }
 
 fn any_books(edit rng: random.Rng) -> Books {
-  var books = model.random_books(edit rng, bills: 5, step: 1, has_partial: true)
-  model.add_doubts(edit books, edit rng, 5)
+  var books = drawn.random_books(edit rng, bills: 5, step: 1, has_partial: true)
+  drawn.add_doubts(edit books, edit rng, 5)
   books
 }
 

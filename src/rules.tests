@@ -2,11 +2,9 @@
 import random
 import time
 import ./books { Amount, Books, Money }
+import ./drawn { add_doubts, discount_books, promising, random_books, with_promises }
 import ./ledger { Payment }
-import ./model {
-  add_doubts, balances, discount_books, judge, least_safe_cash, lowest_balance, owed_after,
-  promising, random_books, with_promises,
-}
+import ./model { balances, judge, least_safe_cash, lowest_balance, owed_after }
 import ./planner { choose }
 import ./samples { day, payroll, receive }
 
@@ -221,10 +219,10 @@ test "no promise is broken if there's just enough cash above the cushion" (
   needs_discounts: Bool,
 ) {
   var rng = random.new(seed)
-  drawn = discount_books(edit rng, bills, cushion: 2000, essential_share: 0.3)
+  unpromised = discount_books(edit rng, bills, cushion: 2000, essential_share: 0.3)
 
   // No bill is issued after day 7, so each of these has a payment day in time.
-  var books = promising(drawn, drawn.bills.map(_ => {
+  var books = promising(unpromised, unpromised.bills.map(_ => {
     if rng.chance(0.5) { some(day(rng.between(7, 34))) } else { none }
   }))
 

@@ -1,9 +1,7 @@
 import ./books { Amount, Books, Money, Supplier }
+import ./drawn { add_doubts, coarse_books, discount_books, random_books, with_promises }
 import ./ledger { Payment }
-import ./model {
-  Verdict, add_doubts, balances, coarse_books, discount_books, judge, least_safe_cash, random_books,
-  with_promises,
-}
+import ./model { Verdict, balances, judge, least_safe_cash }
 import ./planner { choose }
 import ./samples { books_of, day, owe, paid, payroll, receive }
 
@@ -177,13 +175,13 @@ test "with promises, trying every plan finds none that's better" {
   set_time_limit(120s)
   number = each(0..500)
   var rng = random.new(u64(number))
-  (drawn, unit) = if each(true, false) {
+  (unpromised, unit) = if each(true, false) {
     (random_books(edit rng, bills: 3 + number % 4, step: 3000, has_partial: false), 3000)
   } else {
     (coarse_books(edit rng, bills: 2 + number % 3, unit: 1), 1)
   }
 
-  books = with_promises(drawn, edit rng)
+  books = with_promises(unpromised, edit rng)
   payments = choose(books).payments
   chosen = judge(books, payments)
   expect essential_stops(chosen) == essential_stops(best_possible(books, floor: 0, unit: unit))

@@ -1,5 +1,6 @@
 import random
 import ./books { Supplier }
+import ./drawn
 import ./model
 import ./plan { Plan }
 import ./samples { books_of, day, owe }
@@ -99,7 +100,7 @@ test "the lists have every payment, stop, overlong wait and cost that the model 
   bills: BillCount,
 ) {
   var rng = random.new(seed)
-  books = model.random_books(edit rng, bills, step: 1, has_partial: true)
+  books = drawn.random_books(edit rng, bills, step: 1, has_partial: true)
   plan = Plan(books)
   payments = plan.ledger.payments
   expect plan.weeks.flat_map(week => week.payments.map(listed => listed.payment)) == payments
@@ -134,7 +135,7 @@ test "each deferral has the lost discount, fee and interest that the model finds
   bills: BillCount,
 ) {
   var rng = random.new(seed)
-  books = model.random_books(edit rng, bills, step: 1, has_partial: true)
+  books = drawn.random_books(edit rng, bills, step: 1, has_partial: true)
   plan = Plan(books)
   for number, week in plan.weeks {
     var expected = List<Deferral>()
@@ -165,7 +166,7 @@ test "a payment is said to keep deliveries coming just when the model would stop
   bills: BillCount,
 ) {
   var rng = random.new(seed)
-  books = model.random_books(edit rng, bills, step: 1, has_partial: true)
+  books = drawn.random_books(edit rng, bills, step: 1, has_partial: true)
   plan = Plan(books)
   payments = plan.ledger.payments
   for number, week in plan.weeks {
@@ -184,8 +185,8 @@ test "a payment is said to be promised just when it can't wait, and none is earl
   bills: BillCount,
 ) {
   var rng = random.new(seed)
-  drawn = model.random_books(edit rng, bills, step: 1, has_partial: true)
-  books = model.with_promises(drawn, edit rng)
+  unpromised = drawn.random_books(edit rng, bills, step: 1, has_partial: true)
+  books = drawn.with_promises(unpromised, edit rng)
   for number, week in Plan(books).weeks {
     next = day(7 * number + 7)
     for listed in week.payments {

@@ -3,6 +3,7 @@ import random
 import time
 import server/scenarios
 import ../books { Books, Money }
+import ../drawn
 import ../ledger { Payment }
 import ../main { run_on }
 import ../model
@@ -15,9 +16,9 @@ type BillCount = Int where 0 <= it <= 6
 
 fn any_books(seed: u64, bill_count: BillCount) -> Books {
   var rng = random.new(seed)
-  var client = model.random_books(edit rng, bill_count, step: 1, has_partial: true)
-  if rng.chance(0.6) { model.add_doubts(edit client, edit rng, 4) }
-  if rng.chance(0.6) { model.with_promises(client, edit rng) } else { client }
+  var client = drawn.random_books(edit rng, bill_count, step: 1, has_partial: true)
+  if rng.chance(0.6) { drawn.add_doubts(edit client, edit rng, 4) }
+  if rng.chance(0.6) { drawn.with_promises(client, edit rng) } else { client }
 }
 
 // The warnings about obligations, stops, promises and waits that the model finds.
