@@ -1,5 +1,4 @@
-import random
-import ./drawn
+import ./drawn { any_books }
 import ./model
 import ./samples { books_of, day, hope_for, owe, payroll, receive }
 
@@ -37,9 +36,7 @@ test "each week's spare cash allows for its payrolls, and for discounts" {
 }
 
 test "from any week on, the least spare cash is the model's least safe cash" (seed: u64) {
-  var rng = random.new(seed)
-  var books = drawn.random_books(edit rng, bills: 2, step: 1, has_partial: true)
-  drawn.add_doubts(edit books, edit rng, each(0..5))
+  books = any_books(seed, bills: 2, doubts: each(0..5))
   spare = Draft(books).spare
   for week in 0..spare.size {
     expect spare[week..].min() == model.least_safe_cash(books, [], day(7 * week)).units
@@ -49,8 +46,7 @@ test "from any week on, the least spare cash is the model's least safe cash" (se
 // Spare cash is all that the planner knows of receipts, so allowing for doubt can't change these
 // plans.
 test "with no doubtful receipt, spare cash is each week's lowest expected balance" (seed: u64) {
-  var rng = random.new(seed)
-  var books = drawn.random_books(edit rng, bills: 2, step: 1, has_partial: true)
+  var books = any_books(seed, bills: 2)
   hope_for(edit books, 300, on: 7, latest: 7, at_least: 300)
   days = model.balances(books, [], day(0))
   for week, cents in Draft(books).spare {

@@ -4,6 +4,21 @@ import time
 import ./books { Amount, Balance, Bill, Books, Obligation, Percent, Supplier }
 import ./samples { books_of, day, hope_for, owe, payroll, receive }
 
+pub type BillCount = Int where 0 <= it <= 9
+
+// Makes up books with any terms and amounts, and this many receipts that may be doubtful.
+pub fn any_books(
+  seed: u64,
+  bills: BillCount,
+  doubts: Int = 0,
+  has_promises: Bool = false,
+) -> Books {
+  var rng = random.new(seed)
+  var books = random_books(edit rng, bills, step: 1, has_partial: true)
+  add_doubts(edit books, edit rng, doubts)
+  if has_promises { with_promises(books, edit rng) } else { books }
+}
+
 // Makes up books that are usually short of cash. Bills are multiples of `step` cents.
 pub fn random_books(edit rng: Rng, bills: Int, step: Int, has_partial: Bool) -> Books {
   var suppliers = List<Supplier>()

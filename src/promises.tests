@@ -1,6 +1,5 @@
-import random
 import ./books { Supplier }
-import ./drawn
+import ./drawn { BillCount, any_books }
 import ./model
 import ./plan { Plan }
 import ./samples { books_of, day, owe }
@@ -29,12 +28,8 @@ test "an unpaid bill is reported, even if it's disputed, unless the plan ends be
   expect find_broken(books, []).map(promise => promise.bill) == [0, 4]
 }
 
-type BillCount = Int where 0 <= it <= 9
-
 test "a plan reports just the promises that the model finds broken" (seed: u64, bills: BillCount) {
-  var rng = random.new(seed)
-  unpromised = drawn.random_books(edit rng, bills, step: 1, has_partial: true)
-  books = drawn.with_promises(unpromised, edit rng)
+  books = any_books(seed, bills, has_promises: true)
   plan = Plan(books)
   expect plan.broken_promises.map(promise => (promise.bill, promise.date))
     == model.broken_promises(books, plan.ledger.payments)

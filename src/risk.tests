@@ -1,6 +1,6 @@
 import random
 import ./books { Amount, Money }
-import ./drawn
+import ./drawn { any_books }
 import ./model
 import ./plan { Plan }
 import ./samples { books_of, day, hope_for, payroll }
@@ -48,15 +48,8 @@ test "an obligation is at risk only if it's met as expected and overdrawn at the
   expect plan.shortfalls.map(shortfall => shortfall.obligation) == [books.obligations[6]]
 }
 
-fn any_books(edit rng: random.Rng) -> Books {
-  var books = drawn.random_books(edit rng, bills: 5, step: 1, has_partial: true)
-  drawn.add_doubts(edit books, edit rng, 5)
-  books
-}
-
 test "each list counts on the receipts that the model finds" (seed: u64) {
-  var rng = random.new(seed)
-  books = any_books(edit rng)
+  books = any_books(seed, bills: 5, doubts: 5)
   plan = Plan(books)
   for week in plan.weeks {
     expect week.counts_on == model.counted_on(books, plan.ledger.payments, week.date)
@@ -74,9 +67,12 @@ fn any_outcome(edit rng: random.Rng, receipt: Receipt) -> Receipt {
   }
 }
 
-test "a list is safe to pay once what it counts on has come, whatever the others do" (seed: u64) {
-  var rng = random.new(seed)
-  books = any_books(edit rng)
+test "a list is safe to pay once what it counts on has come, whatever the others do" (
+  seed: u64,
+  outcome_seed: u64,
+) {
+  books = any_books(seed, bills: 5, doubts: 5)
+  var rng = random.new(outcome_seed)
   plan = Plan(books)
   for week in plan.weeks {
     real = books.receipts.map(each => {

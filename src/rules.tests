@@ -2,20 +2,11 @@
 import random
 import time
 import ./books { Amount, Books, Money }
-import ./drawn { add_doubts, discount_books, promising, random_books, with_promises }
+import ./drawn { BillCount, any_books, discount_books, promising }
 import ./ledger { Payment }
 import ./model { balances, judge, least_safe_cash, lowest_balance, owed_after }
 import ./planner { choose }
 import ./samples { day, payroll, receive }
-
-type BillCount = Int where 0 <= it <= 9
-
-fn any_books(seed: u64, bills: BillCount, doubts: Int, has_promises: Bool) -> Books {
-  var rng = random.new(seed)
-  var books = random_books(edit rng, bills, step: 1, has_partial: true)
-  add_doubts(edit books, edit rng, doubts)
-  if has_promises { with_promises(books, edit rng) } else { books }
-}
 
 test "payroll is safe, and the cushion is used only where an essential supplier would stop" (
   seed: u64,
@@ -127,7 +118,7 @@ test "a promise for after the plan, or for a disputed bill, changes no payment" 
   seed: u64,
   bills: BillCount,
 ) {
-  books = any_books(seed, bills, doubts: 0, has_promises: false)
+  books = any_books(seed, bills)
   after = day(7 * books.policy.weeks + each(0, 30))
   dates = books.bills.map(bill => {
     some(if bill.is_disputed { bill.issued } else { max(bill.issued, after) })

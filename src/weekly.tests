@@ -1,6 +1,5 @@
-import random
 import ./books { Supplier }
-import ./drawn
+import ./drawn { BillCount, any_books }
 import ./model
 import ./plan { Plan }
 import ./samples { books_of, day, owe }
@@ -93,14 +92,11 @@ test "a partial payment isn't said to avoid a fee or a lost discount that it lea
   expect Plan(books).weeks[0].payments.map(listed => listed.reason) == [reason]
 }
 
-type BillCount = Int where 0 <= it <= 9
-
 test "the lists have every payment, stop, overlong wait and cost that the model finds" (
   seed: u64,
   bills: BillCount,
 ) {
-  var rng = random.new(seed)
-  books = drawn.random_books(edit rng, bills, step: 1, has_partial: true)
+  books = any_books(seed, bills)
   plan = Plan(books)
   payments = plan.ledger.payments
   expect plan.weeks.flat_map(week => week.payments.map(listed => listed.payment)) == payments
@@ -134,8 +130,7 @@ test "each deferral has the lost discount, fee and interest that the model finds
   seed: u64,
   bills: BillCount,
 ) {
-  var rng = random.new(seed)
-  books = drawn.random_books(edit rng, bills, step: 1, has_partial: true)
+  books = any_books(seed, bills)
   plan = Plan(books)
   for number, week in plan.weeks {
     var expected = List<Deferral>()
@@ -165,8 +160,7 @@ test "a payment is said to keep deliveries coming just when the model would stop
   seed: u64,
   bills: BillCount,
 ) {
-  var rng = random.new(seed)
-  books = drawn.random_books(edit rng, bills, step: 1, has_partial: true)
+  books = any_books(seed, bills)
   plan = Plan(books)
   payments = plan.ledger.payments
   for number, week in plan.weeks {
@@ -184,9 +178,7 @@ test "a payment is said to be promised just when it can't wait, and none is earl
   seed: u64,
   bills: BillCount,
 ) {
-  var rng = random.new(seed)
-  unpromised = drawn.random_books(edit rng, bills, step: 1, has_partial: true)
-  books = drawn.with_promises(unpromised, edit rng)
+  books = any_books(seed, bills, has_promises: true)
   for number, week in Plan(books).weeks {
     next = day(7 * number + 7)
     for listed in week.payments {

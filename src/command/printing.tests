@@ -1,9 +1,8 @@
 // Compares what the command prints for drawn books with their plan, and with the model.
-import random
 import time
 import server/scenarios
 import ../books { Books, Money }
-import ../drawn
+import ../drawn { BillCount, any_books }
 import ../ledger { Payment }
 import ../main { run_on }
 import ../model
@@ -11,15 +10,6 @@ import ../plan { Plan }
 import ../samples { day }
 import ../sheets { options_of, sheets_of }
 import ../terms { Price }
-
-type BillCount = Int where 0 <= it <= 6
-
-fn any_books(seed: u64, bill_count: BillCount) -> Books {
-  var rng = random.new(seed)
-  var client = drawn.random_books(edit rng, bill_count, step: 1, has_partial: true)
-  if rng.chance(0.6) { drawn.add_doubts(edit client, edit rng, 4) }
-  if rng.chance(0.6) { drawn.with_promises(client, edit rng) } else { client }
-}
 
 // The warnings about obligations, stops, promises and waits that the model finds.
 fn expected_warnings(client: Books, payments: [Payment]) -> List<Text> {
@@ -68,9 +58,9 @@ fn expected_warnings(client: Books, payments: [Payment]) -> List<Text> {
 
 test "every output warns of each shortfall, risk, essential stop, broken promise and overlong wait" (
   seed: u64,
-  bill_count: BillCount,
+  bills: BillCount,
 ) with scenarios {
-  client = any_books(seed, bill_count)
+  client = any_books(seed, bills, doubts: each(0, 4), has_promises: each(false, true))
   payments = Plan(client).ledger.payments
   expected = expected_warnings(client, payments).sorted()
   is_short = expected.any(line => line.contains("can't be met"))
@@ -125,9 +115,9 @@ fn row_of(client: Books, at: Size, figures: [Money]) -> List<Text> {
 
 test "the printed lists have just the plan's payments, deferrals and stops, as text and as CSV" (
   seed: u64,
-  bill_count: BillCount,
+  bills: BillCount,
 ) with scenarios {
-  client = any_books(seed, bill_count)
+  client = any_books(seed, bills, doubts: each(0, 4), has_promises: each(false, true))
   plan = Plan(client)
   written = sheets_of(client)
   policy = options_of(client)
