@@ -120,6 +120,22 @@ fn essential_stops(verdict: Verdict) -> (Int, Int) {
   (verdict.essential_stop_cost, verdict.essential_stops)
 }
 
+// Compares the chosen plan with the best one whose partial payments are multiples of `unit` cents.
+fn expect_best(books: Books, unit: Int, may_do_better: Bool = false) {
+  payments = choose(books).payments
+  chosen = judge(books, payments)
+  stops = essential_stops(chosen)
+  least_stops = essential_stops(best_possible(books, floor: 0, unit))
+  expect stops == least_stops or (may_do_better and stops < least_stops)
+
+  // Unless the cushion would keep an essential supplier delivering, it's left alone.
+  above_cushion = best_possible(books, floor: books.policy.cushion, unit)
+  if essential_stops(above_cushion) == stops {
+    expect chosen == above_cushion or (may_do_better and chosen < above_cushion)
+    expect payments.all(payment => payment.is_optional)
+  }
+}
+
 // The search doesn't promise the best plan, so this has a fixed set of books. Bills are multiples
 // of 30.00, so that no interest is rounded.
 test "on small books, trying every plan finds none that's better" {
@@ -128,15 +144,7 @@ test "on small books, trying every plan finds none that's better" {
   var rng = random.new(u64(number))
   var books = random_books(edit rng, bills: 3 + number % 4, step: 3000, has_partial: false)
   add_doubts(edit books, edit rng, each(0, 3))
-  payments = choose(books).payments
-  chosen = judge(books, payments)
-  expect essential_stops(chosen) == essential_stops(best_possible(books, floor: 0, unit: 3000))
-
-  // Unless the cushion would keep an essential supplier delivering, it's left alone.
-  above_cushion = best_possible(books, floor: books.policy.cushion, unit: 3000)
-  if essential_stops(above_cushion) == essential_stops(chosen) {
-    expect chosen == above_cushion and payments.all(payment => payment.is_optional)
-  }
+  expect_best(books, unit: 3000)
 }
 
 // Bills of a few cents can be split in so few ways that this tries them all.
@@ -145,14 +153,7 @@ test "with partial payments, trying every plan to the cent finds none that's bet
   number = each(0..500)
   var rng = random.new(u64(number))
   books = coarse_books(edit rng, bills: 2 + number % 3, unit: 1)
-  payments = choose(books).payments
-  chosen = judge(books, payments)
-  expect essential_stops(chosen) == essential_stops(best_possible(books, floor: 0, unit: 1))
-
-  above_cushion = best_possible(books, floor: books.policy.cushion, unit: 1)
-  if essential_stops(above_cushion) == essential_stops(chosen) {
-    expect chosen == above_cushion and payments.all(payment => payment.is_optional)
-  }
+  expect_best(books, unit: 1)
 }
 
 // The planner may split a bill more finely than this does, so it may do better.
@@ -161,14 +162,7 @@ test "with partial payments, no plan in round amounts is better" {
   number = each(0..500)
   var rng = random.new(u64(number))
   books = coarse_books(edit rng, bills: 2 + number % 3, unit: 30_000)
-  payments = choose(books).payments
-  chosen = judge(books, payments)
-  expect essential_stops(chosen) <= essential_stops(best_possible(books, floor: 0, unit: 30_000))
-
-  above_cushion = best_possible(books, floor: books.policy.cushion, unit: 30_000)
-  if essential_stops(above_cushion) == essential_stops(chosen) {
-    expect chosen <= above_cushion and payments.all(payment => payment.is_optional)
-  }
+  expect_best(books, unit: 30_000, may_do_better: true)
 }
 
 test "with promises, trying every plan finds none that's better" {
@@ -182,14 +176,7 @@ test "with promises, trying every plan finds none that's better" {
   }
 
   books = with_promises(unpromised, edit rng)
-  payments = choose(books).payments
-  chosen = judge(books, payments)
-  expect essential_stops(chosen) == essential_stops(best_possible(books, floor: 0, unit: unit))
-
-  above_cushion = best_possible(books, floor: books.policy.cushion, unit: unit)
-  if essential_stops(above_cushion) == essential_stops(chosen) {
-    expect chosen == above_cushion and payments.all(payment => payment.is_optional)
-  }
+  expect_best(books, unit)
 }
 
 // How far each week's lowest balance is below the cushion, added up over the weeks.
