@@ -1,7 +1,7 @@
 // Holds the planner to the rules in NOTES.md, on books that are made up at random.
 import random
 import time
-import ./books { Amount, Books, Money }
+import ./books { Amount, Books, Money, OpenBill }
 import ./drawn { BillCount, any_books, discount_books, promising }
 import ./ledger { Payment }
 import ./model { balances, judge, least_safe_cash, lowest_balance, owed_after }
@@ -42,22 +42,32 @@ test "every bill is accounted for, and is paid only as its supplier allows" (
   }
 }
 
-test "no overdue bill waits while there's spare cash for it" (seed: u64, bills: BillCount) {
-  books = any_books(seed, bills, doubts: each(0, 4), has_promises: each(false, true))
-  payments = choose(books).payments
+// Tries settling each bill in each week that leaves it unpaid, though it's too urgent to wait for
+// the next payment day. With just the `weightier` payments made too, that has to take the cushion.
+fn expect_no_cash_for_urgent(
+  books: Books,
+  payments: [Payment],
+  weightier: [Payment],
+  is_urgent: fn(OpenBill, time.Date) -> Bool,
+) {
   for week in 0..books.policy.weeks {
     today = day(7 * week)
     for at, bill in books.bills {
       owed = owed_after(books, payments, at, today)
-      if owed == 0 or bill.is_disputed or bill.issued > today or bill.due >= day(7 * week + 7) {
-        continue
-      }
+      if owed == 0 or bill.is_disputed or bill.issued > today { continue }
+      if not is_urgent(bill, day(7 * week + 7)) { continue }
 
-      others = payments.filter(payment => payment.bill != at or payment.date <= today)
+      others = weightier.filter(payment => payment.bill != at or payment.date <= today)
       sooner = others + [Payment { bill: at, date: today, amount: owed }]
       expect least_safe_cash(books, sooner, today) < books.policy.cushion
     }
   }
+}
+
+test "no overdue bill waits while there's spare cash for it" (seed: u64, bills: BillCount) {
+  books = any_books(seed, bills, doubts: each(0, 4), has_promises: each(false, true))
+  payments = choose(books).payments
+  expect_no_cash_for_urgent(books, payments, weightier: payments, (bill, next) => bill.due < next)
 }
 
 test "no promised bill waits while there's cash for it that essentials and promises don't need" (
@@ -71,20 +81,9 @@ test "no promised bill waits while there's cash for it that essentials and promi
     books.suppliers[bill.supplier].is_essential or bill.promised is not none
   })
 
-  for week in 0..books.policy.weeks {
-    today = day(7 * week)
-    for at, bill in books.bills {
-      promised = bill.promised else continue
-      owed = owed_after(books, payments, at, today)
-      if owed == 0 or bill.is_disputed or bill.issued > today or promised >= day(7 * week + 7) {
-        continue
-      }
-
-      others = weightier.filter(payment => payment.bill != at or payment.date <= today)
-      sooner = others + [Payment { bill: at, date: today, amount: owed }]
-      expect least_safe_cash(books, sooner, today) < books.policy.cushion
-    }
-  }
+  expect_no_cash_for_urgent(books, payments, weightier, (bill, next) => {
+    bill.promised is some(date) and date < next
+  })
 }
 
 test "no bill waits beyond the limit while cash goes to one that has no deadline" (
@@ -100,18 +99,9 @@ test "no bill waits beyond the limit while cash goes to one that has no deadline
       or time.days_between(bill.due, day(7 * books.policy.weeks)) > books.policy.wait_limit
   })
 
-  for week in 0..books.policy.weeks {
-    today = day(7 * week)
-    for at, bill in books.bills {
-      owed = owed_after(books, payments, at, today)
-      is_over = time.days_between(bill.due, day(7 * week + 7)) > books.policy.wait_limit
-      if owed == 0 or bill.is_disputed or bill.issued > today or not is_over { continue }
-
-      others = weightier.filter(payment => payment.bill != at or payment.date <= today)
-      sooner = others + [Payment { bill: at, date: today, amount: owed }]
-      expect least_safe_cash(books, sooner, today) < books.policy.cushion
-    }
-  }
+  expect_no_cash_for_urgent(books, payments, weightier, (bill, next) => {
+    time.days_between(bill.due, next) > books.policy.wait_limit
+  })
 }
 
 test "a promise for after the plan, or for a disputed bill, changes no payment" (
