@@ -42,8 +42,6 @@ README.md explains safe cash, doubtful receipts and what a list counts on.
 - If the waiting limit can't be met, each amount counts by how far past the limit it is, so the oldest
   debts come first, even if a large one keeps a small one waiting beyond the limit too.
 - A partial payment has no least size, so a plan may list one of 0.01.
-- Only an essential supplier's stop gets a warning. Others are in the weekly lists and in
-  `--csv deferrals`, so `--csv payments` doesn't show them.
 
 ### The cushion
 - A payment from the cushion is made in the last week that deliveries allow, and is no larger than they
@@ -72,6 +70,14 @@ README.md explains safe cash, doubtful receipts and what a list counts on.
 - Interest is simple, accrues daily on a 30-day month, and is rounded to the cent for each week.
 - A disputed bill uses up credit and counts as deferred, but it's never late and never stops deliveries
   by its age.
+
+### What's shown
+- A payment is given its weightiest reason: this week's deliveries, a promise, the waiting limit, a
+  discount, late charges, or else that it's due.
+- Only an essential supplier's stop gets a warning. Others are in the weekly lists and in
+  `--csv deferrals`, so `--csv payments` doesn't show them.
+- The warnings begin with the obligations that can't be met, and then those at risk. Those, and the
+  receipts that a list counts on, are in order of date. Broken promises are in the order entered.
 
 ### What's refused
 - Names and invoice numbers are compared without regard to case. A repeated supplier, or a repeated

@@ -1,29 +1,63 @@
 # Which Bills to Pay
 
-A library, and a command that drives it, for a business with more bills than cash. It chooses whom to
-pay each week, and prices each deferral. Cash goes, in this order, to:
+This is a library, with a command that drives it, for a bookkeeper whose client has more bills than
+cash. It chooses whom to pay each week, and shows what it costs to defer the rest. Cash goes, in this
+order, to:
 
 1. payrolls and other fixed obligations, however far ahead they're listed;
-2. the least that keeps essential suppliers delivering, which may use the cushion;
+2. the least that keeps essential suppliers delivering, which may use the cushion (the cash that's
+   otherwise kept in reserve);
 3. bills that were promised by a date;
-4. bills that would otherwise wait beyond the limit;
+4. bills that would otherwise wait too long past their due dates;
 5. whatever avoids the most in lost discounts, late fees, interest and stopped deliveries;
 6. any other bill, as it falls due.
 
-What can't be protected is listed in warnings at the top of the plan. NOTES.md has the finer rules.
+[NOTES.md](NOTES.md) has the finer rules.
 
-## The command
+## Make a plan
 
     stet build
     tmp/main example --start 2027-01-08 --cash 6500 --cushion 2000 --weeks 4 --wait-limit 45
 
-That prints [example/plan.txt](example/plan.txt). `--start` is the first payment day, `--cash` is the
-balance as that day begins, and `--wait-limit` is in days past due. Without the last two options, it
-plans 8 weeks with a limit of 60 days. Add `--csv payments` or `--csv deferrals` to print just that
-list, with the warnings on standard error.
+`example` is a folder with a client's books. `--start` is the first payment day, `--cash` is the
+balance as that day begins, and `--wait-limit` is in days past due. Without the last two options, the
+command plans 8 weeks with a limit of 60 days. Here is the start of
+[what it prints](example/plan.txt):
 
-It exits with 1 if it printed a plan in which a payroll or another obligation can't be met, with 2 for
-bad input, and with 3 if standard output couldn't be written.
+```text
+Plan for 4 weeks from 2027-01-08
+  Lowest cash                  2,000.00 on 2027-01-15
+  Cushion                      2,000.00
+  Payrolls listed              up to 2027-02-12
+  Cost of deferrals and stops  209.14
+
+2027-01-08: pay 3,200.00, and end the day with 3,300.00
+  Pay           Invoice    Amount  Discount  Still owed  Why
+  Stone Mill    M-311    2,259.50         -      540.50  keeps deliveries coming
+  Valley Dairy  7781       940.50         -           -  keeps deliveries coming
+  Defer         Invoice    Amount  Lost discount  Late fee  Interest  Price  Days late
+  Stone Mill    M-311      540.50              -         -      1.89   1.89         12
+  Valley Dairy  7820     1,010.25              -     35.00         -  35.00          2
+  Box & Bag     BB-52      720.00              -         -      1.68   1.68         21
+  Oven Repair   1094     1,600.00              -         -         -      -         36
+```
+
+The summary shows that cash never falls below the cushion, and that deferring bills costs 209.14 over
+the four weeks. If the plan can't protect a payroll, the cushion, an essential supplier, a promise or
+the waiting limit, warnings come next. This one has none.
+
+Payments are made once a week, and each payment day has its lists. On the first, you pay Valley
+Dairy's invoice 7781 and part of Stone Mill's M-311, so that both go on delivering. The bills under
+"Defer" are left unpaid, though they'll be late or have lost a discount by the next payment day.
+"Price" is what that one week costs, so leaving invoice 7820 costs a late fee of 35.00. A supplier who
+stops is listed under "No deliveries". The plan ends with a table of what's paid, discounted and
+deferred on every bill.
+
+Add `--csv payments` or `--csv deferrals` to print just that list, with the warnings on standard error.
+The command exits with 1 if it printed a plan in which a payroll or another obligation can't be met,
+with 2 for bad input, and with 3 if standard output couldn't be written.
+
+## The client's books
 
 The folder has four files, like those in [example/](example). Every column but `promised`, `latest`
 and `at_least` has to be there, and others are ignored. A column marked ? may have blank cells. Write
@@ -50,7 +84,7 @@ A supplier stops delivering while it's owed more than `credit_limit`, or while a
 `net_days` after `issued`. Give each payroll a row of its own, including the first one after the last
 payment day, since only those that are listed are protected.
 
-## Promises
+### Promises
 
 If you've told a supplier "You'll have it by the 20th", put that date in the bill's `promised`. It
 can't be before the bill's issue. The plan settles the bill by the last payment day on or before that
@@ -67,7 +101,7 @@ warning, which doesn't change the exit code.
 
 A promise for the first payment day after the plan, or later, changes nothing and gets no warning.
 
-## Receipts that may come late or short
+### Receipts that may come late or short
 
 `latest` is the last day that a receipt may come, by default its date. `at_least` is the least that
 will come, by default its amount, and may be 0. At its *worst*, a receipt brings `at_least` on
@@ -77,9 +111,9 @@ Check that row, since not every misspelled heading is caught.
 Payments come out of *safe cash*. On a payment day, that's the lowest balance from then on, with its
 list and the earlier ones paid, taking receipts dated before that day as expected, and all others at
 their worst. Every payment needs safe cash of at least zero on its own payment day and each later
-one, and an optional payment needs the cushion. A payment that deliveries need is "from the cushion"
-if safe cash is below the cushion on any of those days. Printed balances, the lowest cash,
-obligations that can't be met and exit codes go by expected receipts.
+one. It also has to leave the cushion, unless an essential supplier's deliveries need it. Such a
+payment is "from the cushion" if safe cash is below the cushion on any of those days. Printed
+balances, the lowest cash, obligations that can't be met and exit codes go by expected receipts.
 
 If every receipt at its worst would leave a list below the cushion (or below zero, if it's all from
 the cushion), it names the earlier receipts that may still be missing. In `--csv payments`, its rows
@@ -103,6 +137,24 @@ overdrawn with every receipt at its worst and no supplier paid.
   for what they need later, even if they're essential, so make it again each week.
 - Late fees and interest aren't paid out of the plan's cash. They're the price of a deferral, and
   become a bill of their own when the supplier charges them.
+
+The planner searches for a good plan, and **doesn't promise the best one**. A plan for large books may
+cost several percent more than it could, and much more if cash is very tight. It can also use the
+cushion, or report a stop, a broken promise or an overlong wait, where some other plan doesn't. Expect
+that in these cases:
+
+- Cash fits one particular choice of whole bills or discounts almost to the cent. Under a credit limit,
+  it doesn't try every choice among more than 10 bills.
+- Many essential suppliers can't all be paid. They're traded at random, so it can miss a choice with
+  cheaper stops, or an equal one that keeps more promises.
+- There isn't cash for every promise or overlong wait. It takes promises smallest first and waits
+  oldest first, and then trades a few bills at a time, so another mix may do better.
+- A large book misses very many of those, such as hundreds in 2,000 bills or dozens in 20,000. The rest
+  still get any cash that only saved money, but it tries less hard to make room for them.
+
+The same books, in the same order, always get the same plan. Over 13 weeks, 200 to 2,000 bills take
+about 2 to 15 seconds, and 20,000 take up to two minutes. Even over 520 weeks, 200 bills take under
+half a minute.
 
 ## The library
 
@@ -131,110 +183,51 @@ That prints `2027-01-15: 980.00 takes the discount`. A `Receipt` may have a `lat
 `at_least`. Then check `week.counts_on` before paying, and `plan.risks` for obligations at risk. A
 `Bill` may have a `promised` date, and `plan.broken_promises` lists those that aren't kept.
 
-The planner (planner, deadlines, search, moves, cover and draft) only proposes payments. The ledger
-holds the rules, and every plan's payments pass through it. The weekly lists are worked out from the
-ledger alone.
+## What's proved, and what's only tested
 
-## What's proved, and what isn't
 The proofs say that a plan's payments are safe, and that the plan describes them truly. They don't say
-that the right bills are paid: a plan that paid nobody would meet them all. So items 2 to 6 at the top
-of this page are only tested, as is that the program finishes and doesn't panic. Cash, in every rule
-below, leaves out the late fees and interest that the plan runs up.
+that the right bills are paid, since a plan that paid nobody would meet them all. Cash here leaves out
+the late fees and interest that the plan runs up.
 
-**Checked on every plan.** The ledger checks the payments, and if they fail, the program panics and
-gives no plan. It's proved that for payments which pass:
-- Projected cash is at least zero on the day of each payment and on every later day, after all of
-  the listed payrolls and obligations.
-- So is safe cash, on that payment day and each later one.
-- Both are at least the cushion on those days, unless the payment is marked as using the cushion.
+**These rules are checked on every plan.** The planner only proposes payments. The ledger checks them,
+and if they fail, the program panics and gives no plan. It's proved that when they pass:
+- Projected cash and safe cash are at least zero from each payment on, after all of the listed
+  obligations. They're at least the cushion, unless the payment is marked as using it.
 - A payment has that mark only if an essential supplier would stop delivering without it. Unless it
   takes a discount, it couldn't be a week later, or a cent less where partial payments are accepted.
-  A plan that paid other bills might still use less of the cushion.
-- No disputed bill is paid, and no bill is paid before it's issued.
-- A supplier who refuses partial payments gets only payments that settle a whole bill.
-- A discount is the supplier's percentage of the bill, rounded down. It's taken only within the
-  discount days, and only if the whole bill is settled by then.
-- For each bill, what's paid, discounted and deferred adds up to it exactly, and it isn't overpaid.
+- No bill is paid while it's disputed or before it's issued. Partial payments go only to suppliers who
+  accept them, and a discount is taken only as the supplier's terms offer it.
+- For each bill, what's paid, discounted and deferred adds up to it exactly.
 
-**Proved,** of the library's `Books` and `Plan`:
-- The books hold each item that they accept as it was entered. A bill is held under the one supplier
-  that it names, and is due on its own date or else by that supplier's terms. Which names count as
-  the same is left to Stet's `unicode.name_key`.
-- The weekly lists hold each of the ledger's payments once, on its own day, and no others. What's
-  still owed on a bill and the day's balance are right, and so is the plan's lowest balance.
-- A payment that's said to keep deliveries coming, take a discount or avoid late charges does so, and
-  one that "can't wait any longer" is for a bill that would be over the limit by the next payment day.
-  The interest that's avoided may be less than a cent.
-- A payment's reason is "was promised" only if the next payment day is after its bill's promised
-  date. Every such payment has that reason, or else "keeps deliveries coming".
-- Every promise that falls before the plan ends is either kept by the weekly lists or listed as
-  broken, and never both. Nothing else is listed as broken, and the list is in the order entered.
-- Each week lists just the undisputed bills that are left unpaid while they're past due or lose a
-  discount. For each, the amount, lost discount, late fee, interest, days late and mark for the
-  waiting limit follow the supplier's terms and the policy. A bill's fee and lost discount are each
-  in one week's price at most.
-- Each week lists just the suppliers who stop delivering, with their stop costs.
-- An obligation is listed as a shortfall just when the account is overdrawn at the end of its day.
-  That much would be missing even if no supplier were paid.
-- Each list names just the receipts that it counts on (see "Receipts that may come late or short").
-  If those have come in full, and no other does worse than its worst, paying it and the earlier lists
-  never overdraws the account on that day or later. Unless the list is all from the cushion, it keeps
-  the cushion too. This says nothing of a week with no payments.
-- Just the obligations that are at risk are listed as such, each with what could be missing.
+**These are proved** of the library's `Books` and `Plan`, and of the command:
+- The books hold each item that they accept as it was entered.
+- The weekly lists hold each payment once. Their balances, deferrals, prices and stops follow from the
+  payments and the suppliers' terms. A payment does what its reason says, though the interest that it
+  avoids may be under a cent. The reason "is due" is only tested.
+- The plan lists just the obligations that can't be met, those at risk and the broken promises.
+- If the receipts that a list of payments counts on have come in full, and no other does worse than its
+  worst, paying it and the earlier lists never overdraws the account on that day or later. Unless the
+  list is all from the cushion, it keeps the cushion too.
+- Once the books are read, the command exits with 1 if an obligation can't be met and with 0 if they
+  all can, unless its output is lost.
 
-**Proved,** of the command: the list of warnings begins with a line for each shortfall, and then one
-for each obligation at risk. It has a line for each broken promise. Once the books are read, it exits
-with 1 if there's a shortfall and with 0 if there's none, or with 3 if the output is lost. What those
-lines say, and that they're printed, is only tested. So are the warnings about the cushion, essential
-stops and the waiting limit.
+**The rest is only tested,** mostly on random books and against a separate day-by-day model:
+- The choice of payments, which is items 2 to 6 at the top of this page, is compared with every other
+  plan on small books, and with plans that are known to be right on larger ones.
+- Tests check that the planner finishes, that its payments pass the ledger's check, and that one is
+  marked as using the cushion only if safe cash is below it.
+- Tests also cover reading the CSV files, refusing bad input, the plan's total cost, and all that's
+  printed, including the warnings.
 
-**Only tested,** mostly on random books and against a separate day-by-day model:
-- That the planner's payments pass the check, and that one is marked as using the cushion only if
-  safe cash is below it.
-- That books with no doubtful receipt are planned by their expected balances alone.
-- That a promise is kept if there's cash for it after all that the plan pays to essential suppliers
-  and on other promised bills. That a kept one gets no line in the warnings.
-- That no bill waits beyond the limit for cash that goes to a bill with no promise, essential supplier
-  or limit of its own to meet.
-- That a promise for after the plan changes no payment. In a single run on 20,000 random books with
-  no other promises, the command printed just what it did before there were any.
-- The order of the receipts that a list counts on, and of the obligations at risk.
-- That a payment is given its weightiest reason, so that one which this week's deliveries need says
-  so. That a bill which "is due" is. The plan's total cost.
-- Reading the CSV files, which headings are refused, and which other items the books accept or refuse.
-- Printing. The command is run on random books, and its lists and warnings are compared with the plan
-  and the model. The summary, the reasons and the table of every bill are compared only on fixed
-  books.
-- The choice of payments. It's a search, and **doesn't promise the best plan**.
-  - The tests try every plan on 1,500 small books, and find none that's better: 500 of whole bills,
-    500 of a few cents that are split in every way, and 500 that are split in round amounts. Where
-    deliveries need the cushion, they compare only the essential stops. On 300 more, no plan of whole
-    bills uses less of the cushion. The 500 of whole bills are tried with doubtful receipts too.
-    Those and the 500 of a few cents are also tried with promises.
-  - On books of up to 24 bills with no credit limits, deliveries, promises and the waiting limit are
-    kept when there's just cash enough for that with no discounts, or with all of them.
-  - On about 200 books of up to 70 bills, with their rows shuffled, it finds a plan that's known
-    to be right. They try which bills meet a credit limit, which of up to 6 essential suppliers stop,
-    and promises and the waiting limit against cheaper bills and against discounts over 60 weeks.
-  - **It can still report a stop, a broken promise or an overlong wait that some other plan avoids,**
-    or use the cushion where that plan doesn't. These are the places to expect it:
-    - Cash fits one particular choice of whole bills almost to the cent. Under a credit limit, it
-      doesn't try every choice among more than 10 bills. With no cent to spare, about 7 in 10 such
-      books used the cushion, by a few dollars at most. With 5.00 to spare, none did.
-    - Cash fits one particular choice of discounts. If that was to the cent, runs by hand saw a stop
-      or a wait in up to 8 of 10 books. With 0.5% more cash, that was under 1 in 100.
-    - Many essential suppliers can't all be paid. They're traded at random, so a choice with cheaper
-      stops can be missed, though runs by hand on up to 12 suppliers saw none. Between choices whose
-      stops cost the same, it may not find the one that keeps more promises.
-    - There isn't cash for every promise or overlong wait. It takes promises smallest first and waits
-      oldest first, and then trades a few bills at a time, so another mix may do better.
-    - A large book misses very many of those: some hundreds in 2,000 bills, or some dozens in 20,000.
-      The rest still get any cash that only saved money, but no discounts are taken for them, and they
-      may not take the place of other bills under a credit limit.
-  - A single run on 60,000 small books with partial payments found a cheaper plan for 2. On books of
-    200 to 1,000 bills, a much longer search has saved up to 6% more. Where cash barely meets the
-    waiting limit, a plan has cost half as much again as another that met it.
+To run the proofs and the tests, use `stet prove --thorough` and `stet test --thorough --scripts`.
 
-The same books always get the same plan. Over 13 weeks, 200 to 2,000 bills take 2 to 15 seconds, and
-20,000 take 30 to 110. Longer plans of 200 bills have mostly taken under 10 seconds, even for 520
-weeks, and up to 20. Over 520 weeks, 4,000 doubtful receipts add half a second, and 100,000 add 15 to 20.
+## The code
+
+| In src/ | What it does |
+|-|-|
+| books, terms, cash, debts | These hold the books, and work out prices, balances and what's owed. |
+| planner | This runs two stages, essentials and remainder, which change a draft by means of deadlines, search, deliveries, moves and cover. |
+| ledger | This checks every plan's payments against the rules. |
+| plan | This gathers weekly, shortfalls, risk and promises, which are worked out from the ledger alone. What's proved of it is in its claims, weekly_spec and guarantees. |
+| main, input, report, export | These are the command, whose tests are in main.tests and command/. |
+| samples, drawn, sheets, model | These help the tests. The first three make books, and the last is the slow model. |

@@ -3,6 +3,7 @@ import server/scenarios { CommandResult, run_command, start_command }
 import ./sheets { Sheets, example, example_policy }
 
 const example_plan: Str = embed "../example/plan.txt"
+const readme: Str = embed "../README.md"
 
 pub fn with_sheets(client: Sheets, scene: fn()) {
   files = client.files()
@@ -29,6 +30,11 @@ pub fn listing(rows: [Text], warnings: Str = "") -> CommandResult {
 
 test "the example's plan is printed" with scenarios {
   expect run_on(example(), "{example_policy} --cash 6500") == CommandResult { stdout: example_plan }
+}
+
+test "the README shows the start of the example's plan" {
+  shown = readme.cut_text("```text\n").1 else panic("the README has an excerpt")
+  expect example_plan.starts_with(shown.cut_text("```").0)
 }
 
 test "a plan that can't protect everything says so first, and fails if payroll is short"
